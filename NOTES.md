@@ -1,0 +1,16 @@
+# Notes
+
+## Open questions about the spec
+- **Which Munsell chart?** The spec doesn't name one. The ranges here span the soil and the rock color charts: hue steps 2.5, 5, 7.5 and 10, values 1 to 9.5 in halves, and chromas 1 to 8, with the neutral grays (N). A color in those ranges is accepted even if no chart prints a chip for it.
+- **Which Wentworth classes?** Silt is divided into four, as sand is into five, and plain "silt" is accepted for any of the four, since Wentworth's own scale doesn't divide it. Pebbles aren't divided.
+- **Must the first interval start at 0?** Here it needn't, since logging often starts below the casing.
+- **What of lost core, or a rock with no grains?** The spec gives every line a color and a size and allows no gap, so nothing is exempt.
+
+## Rules that must always hold
+1. The hole's file is never saved while any line has an error.
+2. A grain size exactly on a phi boundary is in the coarser class, and one that's below it by any amount is in the finer.
+3. Taking the markers out of a marked draft gives back exactly what I wrote.
+4. A color is accepted only if its hue step, value and chroma are in the chart's ranges.
+5. A rock name is accepted only if it's on the project's list.
+6. The intervals that I save have no gaps and no overlaps.
+7. What I saved in the editor isn't lost when I quit or a save fails, and it doesn't overwrite what someone else saved meanwhile.
