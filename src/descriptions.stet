@@ -1,0 +1,96 @@
+// One line of a hole's log, and the rules that it has to meet by itself.
+import unicode
+import ./colors
+import ./grains
+import ./names { RockList }
+import ./numbers { Number }
+
+pub const columns = "top | base | rock | color | size in mm | grain class"
+
+pub data Description { top: Text, base: Text, rock: Text, color: Text, size: Text, class: Text }
+
+pub type Line =
+  | note  // blank, or a comment
+  | interval(Description)
+  | unreadable(reason: Text)
+
+pub fn read_line(line: Str) -> Line {
+  text = unicode.trim(line.trim_prefix("\u{feff}"))
+
+  // These come before the test for a comment. Bytes that weren't UTF-8 have already been replaced,
+  // and a lone carriage return could hide whole intervals behind a #.
+  if text.contains("\u{fffd}") {
+    return :unreadable("retype \u{fffd}, and save the file as UTF-8")
+  }
+
+  if text.has('\r') {
+    return :unreadable("end each line with LF or CR LF, not with CR alone")
+  }
+
+  if text.is_empty() or text.starts_with("#") { return :note }
+
+  fields = text.split('|').map(field => unicode.words(field).join(" "))
+  [top, base, rock, color, size, class] =
+    fields else return :unreadable("expected 6 fields ({columns}), but found {fields.size}")
+
+  :interval(Description { top, base, rock, color, size, class })
+}
+
+pub spec fn goes_down(description: Description) -> Bool {
+  Number.parse(description.top) is some(top)
+    and Number.parse(description.base) is some(base)
+    and numbers.is_less(top, base)
+}
+
+pub spec fn has_right_class(description: Description) -> Bool {
+  Number.parse(description.size) is some(size)
+    and size.numerator.value() > 0
+    and grains.classify(size).is_named(names.key(description.class))
+}
+
+pub spec fn is_valid(description: Description, rocks: RockList) -> Bool {
+  goes_down(description)
+    and rocks.has(description.rock)
+    and colors.parse(description.color) returns _
+    and has_right_class(description)
+}
+
+// Says all that's wrong with the description, in the order of its fields.
+pub fn Description.errors(self, rocks: RockList) -> List<Text> {
+  claim result.is_empty() == is_valid(self, rocks)
+
+  var errors = @depth_errors()
+  if not rocks.has(@rock) { errors.push("rock \"{@rock}\" isn't on the project's list") }
+  _ = colors.parse(@color) catch e { errors.push("color \"{@color}\" {e.reason}") }
+  if @grain_error() is some(error) { errors.push(error) }
+  errors
+}
+
+fn Description.depth_errors(self) -> List<Text> {
+  claim result.is_empty() == goes_down(self)
+
+  top = Number.parse(@top)
+  base = Number.parse(@base)
+  var errors = List<Text>()
+  if top is none { errors.push("top \"{@top}\" should be a depth such as 12.5") }
+  if base is none {
+    errors.push("base \"{@base}\" should be a depth such as 12.5")
+  }
+
+  if top is some(upper) and base is some(lower) and upper.compare(lower) != :less {
+    errors.push("base {@base} should be deeper than top {@top}")
+  }
+
+  errors
+}
+
+fn Description.grain_error(self) -> Text? {
+  claim (result is none) == has_right_class(self)
+
+  size = Number.parse(@size) else return "size \"{@size}\" should be a number such as 0.25"
+  if size.is_zero() { return "size {@size} should be above zero" }
+
+  class = grains.classify(size)
+  if class.is_named(names.key(@class)) { return none }
+  "{@size} mm is {class.label}, not \"{@class}\""
+}

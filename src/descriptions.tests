@@ -1,0 +1,48 @@
+fn errors_in(line: Str) -> List<Text> {
+  match read_line(line) {
+    :note => []
+    :interval(description) => description.errors(RockList.parse("sandstone\nsiltstone"))
+    :unreadable(reason) => [reason]
+  }
+}
+
+test "a good line has no errors, however it's spaced" {
+  expect errors_in("0 | 1.5 | sandstone | 10YR 5/3 | 0.25 | medium sand") == []
+  expect errors_in("\u{feff}0|1.5|Sandstone|10YR  5/3|.25|\tMedium  Sand \r") == []
+  expect errors_in("0 | 1.5 | siltstone | N 5/ | 0.02 | silt") == []
+}
+
+test "blank lines and comments are notes" {
+  expect read_line(each("", " \t\r", "# DH-1", "  # 0 | 1", "\u{feff}# DH-1")) == :note
+}
+
+test "every wrong field is reported" {
+  expect errors_in("-1 | 2m | sandstnoe | 10YR 5/9 | 0.25 | fine sand") == [
+    "top \"-1\" should be a depth such as 12.5",
+    "base \"2m\" should be a depth such as 12.5",
+    "rock \"sandstnoe\" isn't on the project's list",
+    "color \"10YR 5/9\" needs a whole chroma from 1 to 8",
+    "0.25 mm is medium sand, not \"fine sand\"",
+  ]
+}
+
+test "an interval has a thickness" {
+  top = each("2", "2.00", "10")
+  expect errors_in("{top} | 2 | sandstone | N5 | 2 | granule")
+    == ["base 2 should be deeper than top {top}"]
+}
+
+test "a size is a number above zero" {
+  expect errors_in("0 | 1 | siltstone | N5 | 0.0 | clay") == ["size 0.0 should be above zero"]
+  expect errors_in("0 | 1 | siltstone | N5 | | clay")
+    == ["size \"\" should be a number such as 0.25"]
+}
+
+test "a line has six fields" {
+  expect errors_in("0 | 1 | sandstone | N5 | 2") == ["expected 6 fields ({columns}), but found 5"]
+  expect errors_in("0|1|sandstone|N5|2|granule|") == ["expected 6 fields ({columns}), but found 7"]
+}
+
+test "damaged text is an error even in a comment" {
+  expect read_line(each("# gr\u{fffd}s", "# DH-1\r0 | 1 | cheese")) is :unreadable(_)
+}
