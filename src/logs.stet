@@ -1,0 +1,83 @@
+// A hole's whole log: each line by itself, and each interval against the one above.
+import ./descriptions { Description, Line }
+import ./names { RockList }
+import ./numbers { Number }
+
+// What's wrong with each faulty line, in order, by its line number from 1.
+pub type Faults = Map<Int, Text>
+
+pub fn read_lines(text: Str) -> List<Line> { text.split('\n').list().map(descriptions.read_line) }
+
+pub spec fn intervals(lines: [Line]) -> [Description] {
+  last = lines.last() else return []
+  intervals(lines[..lines.size - 1])
+    + if last is :interval(description) { [description] } else { [] }
+}
+
+pub spec fn meets(upper: Description, lower: Description) -> Bool {
+  Number.parse(upper.base) is some(base)
+    and Number.parse(lower.top) is some(top)
+    and numbers.is_equal(top, base)
+}
+
+pub spec fn is_valid(lines: [Line], rocks: RockList) -> Bool {
+  column = intervals(lines)
+  (every line in lines { line is not :unreadable(_) })
+    and (every description in column { descriptions.is_valid(description, rocks) })
+    and (every i in 1..column.size { meets(column[i - 1], column[i]) })
+}
+
+pub fn check(text: Str, rocks: RockList) -> Faults {
+  claim result.is_empty() == is_valid(read_lines(text), rocks)
+
+  lines = read_lines(text)
+  var faults = Map<Int, Text>()
+  var above: Description? = none
+  for index, line in lines {
+    invariant faults.is_empty() == is_valid(lines[..index], rocks)
+    invariant if faults.is_empty() { above == intervals(lines[..index]).last() }
+
+    match line {
+      :note => {}
+      :unreadable(reason) => {
+        faults[index + 1] = reason
+        above = none  // The line may be an interval, so a gap below it would be a guess.
+      }
+      :interval(description) => {
+        var errors = description.errors(rocks)
+        if above is some(upper) and contact_error(upper, description) is some(error) {
+          errors.insert(0, error)
+        }
+
+        if not errors.is_empty() { faults[index + 1] = errors.join("; ") }
+        above = description
+      }
+    }
+  }
+
+  faults
+}
+
+// A depth that isn't a number is reported by its own line's check, and not again here.
+fn contact_error(upper: Description, lower: Description) -> Text? {
+  claim if descriptions.goes_down(upper) and descriptions.goes_down(lower) {
+    (result is none) == meets(upper, lower)
+  }
+
+  match (try Number.parse(lower.top)).compare(try Number.parse(upper.base)) {
+    :equal => none
+    :greater => "gap: starts at {lower.top}, but the interval above ends at {upper.base}"
+    :less => "overlap: starts at {lower.top}, but the interval above ends at {upper.base}"
+  }
+}
+
+// Wherever two intervals are in a valid log, the later one never starts above the other's base.
+pub proof fn no_depth_is_logged_twice(lines: [Line], rocks: RockList, upper: Int, lower: Int) {
+  require is_valid(lines, rocks), 0 <= upper < lower < intervals(lines).size
+  decreases lower
+  claim Number.parse(intervals(lines)[upper].base) is some(base)
+    and Number.parse(intervals(lines)[lower].top) is some(top)
+    and not numbers.is_less(top, base)
+
+  if upper < lower - 1 { no_depth_is_logged_twice(lines, rocks, upper, lower - 1) }
+}

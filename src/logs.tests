@@ -1,0 +1,48 @@
+fn sand(top: Str, base: Str) -> Text { "{top} | {base} | sand | 10YR 5/3 | 0.3 | medium sand" }
+
+fn faults_in(lines: [Text]) -> List<Text> {
+  check(lines.join("\n"), RockList.parse("sand")).map((number, fault) => "{number}: {fault}")
+}
+
+test "intervals follow each other across notes, from any first depth" {
+  expect faults_in([sand("3", "4.5"), "", "# core 2", sand("4.50", "6"), ""]) == []
+  expect faults_in([]) == []
+}
+
+test "a gap or an overlap of any size is reported on the lower line" {
+  expect faults_in([sand("0", "1"), "# core 2", sand("1.00000000000000000001", "2")])
+    == ["3: gap: starts at 1.00000000000000000001, but the interval above ends at 1"]
+  expect faults_in([sand("0", "1"), sand("0.99", "2")])
+    == ["2: overlap: starts at 0.99, but the interval above ends at 1"]
+}
+
+test "intervals that are out of order or repeated overlap" {
+  expect faults_in([sand("1", "2"), sand(each("0", "1"), "2")])[0].starts_with("2: overlap")
+}
+
+test "a line's errors are joined in one fault" {
+  expect faults_in([sand("0", "1"), sand("3", "2")])
+    == ["2: gap: starts at 3, but the interval above ends at 1; base 2 should be deeper than top 3"]
+}
+
+test "one mistake doesn't fault the next line too" {
+  middle = each("1 | 2 | sand", sand("1", "two"), sand("one", "2"))
+  faults = faults_in([sand("0", "1"), middle, sand("2", "3")])
+  expect faults.size == 1 and faults[0].starts_with("2: ")
+}
+
+type Step = Int where -1 <= it <= 2
+
+test "matches a model in whole centimetres" (steps: List<(Step, Step)>) {
+  var lines = List<Text>(), expected = List<Int>(), depth = 10_000
+  for index, (shift, thickness) in steps {
+    top = depth + shift
+    depth = top + thickness
+    lines.push(sand((F64(top) / 100.0).to_fixed(2), (F64(depth) / 100.0).to_fixed(3)))
+    if thickness <= 0 or (index > 0 and shift != 0) { expected.push(index + 1) }
+  }
+
+  expect check(lines.join("\n"), RockList.parse("sand")).keys() == expected
+}
+
+test "any text gets an answer" (text: Text) { _ = faults_in([text]) }
