@@ -1,0 +1,69 @@
+// Puts a marker line above each faulty line of a draft, and takes the markers out again.
+//
+// A marker is recognized by its whole text, and not by how it starts. So a line of the geologist's
+// own is never taken for one, even after it has been joined to a marker by a slip in the editor.
+part proofs/markers
+
+pub const prefix = "!! "
+
+pub type Marked { pub readonly text: Text, markers: Set<List<u8>> }
+
+// `faults` has a message for each faulty line, by its number from 1.
+pub fn mark(text: Str, faults: Map<Int, Text>) -> Marked {
+  claim result.unmark(result.text) == text
+
+  lines = text.split('\n').list()
+  written = Set.of(lines.map(line => copy line.trim_end().bytes))
+  var marked = List<Text>(), markers = Set<List<u8>>()
+  for index, line in lines {
+    invariant every each in marked { not each.has('\n') }
+    invariant every marker in markers { not written.has(marker) }
+    invariant only(marked, written) == lines[..index]
+    invariant every each in marked { written.has(each.trim_end()) or markers.has(each.trim_end()) }
+
+    if faults.get(index + 1) is some(message) {
+      marker = marker_above(line, message, written)
+      markers.add(marker.trim_end().bytes)
+      marked.push(marker)
+    }
+
+    marked.push(line)
+  }
+
+  proof join_then_split(marked)
+  prove marked.join("\n").parts('\n') == marked
+  proof parts_rejoin(text, lines, "\n")
+  prove lines.join("\n") == text
+  proof only_written_lines_remain(marked, written, markers)
+  prove without(marked, markers) == lines
+  Marked { text: marked.join("\n"), markers }
+}
+
+// Returns a line that ends as `line` does, and that's unlike all the lines that were written.
+fn marker_above(line: Str, message: Str, written: Set<List<u8>>) -> Text {
+  claim not result.has('\n') and not written.has(result.trim_end())
+
+  var marker = prefix + message.replace("\n", " ")
+  if line.ends_with("\r") { marker.push('\r') }
+  while written.has(marker.trim_end()) { marker = "!" + marker }
+  marker
+}
+
+// Takes this draft's markers out of an edited copy, even if the editor changed its line endings.
+pub fn Marked.unmark(self, edited: Str) -> Text {
+  claim result == without(edited.parts('\n'), @markers).join("\n")
+
+  lines = edited.split('\n').list()
+  var kept = List<Str>()
+  for index, line in lines {
+    invariant kept == without(lines[..index], @markers)
+
+    if not @markers.has(line.trim_end()) { kept.push(line) }
+  }
+
+  kept.join("\n")
+}
+
+spec fn without(lines: [[u8]], markers: Set<List<u8>>) -> [[u8]] {
+  lines.filter(line => not markers.has(line.trim_end()))
+}
