@@ -1,23 +1,42 @@
-// A hole's file on the disk.
+// A hole's file on the disk, and the draft that's kept beside it until the file is saved.
 import file_changes { Snapshot }
 import io
 import ./descriptions
 
 const new_log = "# {descriptions.columns}\n"
 
+// Each Snapshot is what this run last saw in that file, so that it can't overwrite anyone else.
 pub type Hole {
-  path: Path,
-  file: Snapshot,
+  pub readonly path: Path,
+  pub readonly draft_path: Path,
   pub readonly original: Text,  // what the file held when it was opened, or a heading if it's new
+  file: Snapshot,
+  draft: Snapshot,
 }
 
 pub fn Hole.open(path: Path) -> Hole {
+  draft_path: Path = "{path}.draft"
   file = file_changes.snapshot(path)
   original = if file.bytes is some(bytes) { as_text(bytes, path) } else { new_log }
-  Hole { path, file, original }
+  Hole { path, draft_path, original, file, draft: file_changes.snapshot(draft_path) }
 }
 
 fn as_text(bytes: [u8], path: Path) -> Text { bytes.utf8() else fail io.error(path, :not_utf8) }
+
+pub fn Hole.kept_draft(self) -> Text? { as_text(try @draft.bytes, @draft_path) }
+
+pub fn Hole.keep_draft(edit self, text: Str) {
+  claim before Snapshot.replace_if_unchanged(_, path, _, _) {
+    path.display() == (old @draft_path).display()
+  }
+
+  claim never uses files except [Snapshot.replace_if_unchanged]
+
+  @draft.replace_if_unchanged(@draft_path, text)
+  @draft = Snapshot { bytes: text.bytes }
+}
+
+pub fn Hole.remove_draft(self) { @draft.remove_if_unchanged(@draft_path) }
 
 // Fails if the file has changed since it was opened.
 pub fn Hole.save(self, text: Str) {

@@ -6,6 +6,7 @@ import system
 import user
 import ./holes { Hole }
 import ./logs
+import ./markers
 import ./names { RockList }
 
 // The hole's file only gets the very text that has just been checked and had no errors.
@@ -13,7 +14,13 @@ claim before Hole.save(_, text) {
   last logs.check(checked, _) returned faults and checked == text and faults.is_empty()
 }
 
-claim never uses files except [files.read, user.any_editor, Hole.save]
+claim never uses files except [
+  files.read,
+  user.any_editor,
+  Hole.save,
+  Hole.keep_draft,
+  Hole.remove_draft,
+]
 
 // Opens a hole's interval descriptions in your editor, and saves them once every line is right.
 data Options {
@@ -41,22 +48,52 @@ fn main() -> u8 {
 
 fn run(path: Path, rocks_path: Path) -> u8 {
   rocks = read_rocks(rocks_path)
-  hole = Hole.open(path)
-  text = open_in_editor(hole.original)
+  var hole = Hole.open(path)
+  var text = hole.original, faults: logs.Faults = Map()
+  if hole.kept_draft() is some(draft) {
+    io.print_error("Resuming the draft in {hole.draft_path.display()}.")
+    text = draft
+    faults = logs.check(text, rocks)
+  }
+
+  marked = markers.mark(text, faults)
+  text = marked.unmark(open_in_editor(marked.text))
+
+  // This comes first, so that the work survives whatever ends the program from here on.
+  keep_draft(edit hole, text)
+
   faults = logs.check(text, rocks)
-  if not faults.is_empty() {
-    for line_number, fault in faults { io.print_error("line {line_number}: {fault}") }
-    return 1
+  if faults.is_empty() {
+    finish(hole, text)
+    return 0
   }
 
+  for line_number, fault in faults { io.print_error("line {line_number}: {fault}") }
+  io.print_error("Not saved. The draft is kept in {hole.draft_path.display()}.")
+  1
+}
+
+// If the draft can't be written, this has the only copy of the text, and so it prints that.
+fn keep_draft(edit hole: Hole, text: Str) {
+  hole.keep_draft(text) catch e {
+    io.write_stdout(text)
+    fail Stop { message: "can't keep the draft, so your text was printed instead: {e.unquoted()}" }
+  }
+}
+
+fn finish(hole: Hole, text: Str) {
+  name = hole.path.display()
   if text == hole.original {
-    Console.print("No errors, and no changes to {path.display()}.")
+    Console.print("No errors, and no changes to {name}.")
   } else {
-    hole.save(text)
-    Console.print("No errors. Saved {path.display()}.")
+    hole.save(text) catch e {
+      fail Stop { message: "{e.unquoted()}. Your text is kept in {hole.draft_path.display()}" }
+    }
+
+    Console.print("No errors. Saved {name}.")
   }
 
-  0
+  hole.remove_draft() catch e { io.print_error("The draft wasn't removed: {e.unquoted()}") }
 }
 
 fn read_rocks(path: Path) -> RockList {

@@ -1,11 +1,16 @@
 // These tests run the real main on a simulated machine, with a stand-in for the editor.
 import io
-import server/scenarios { CommandResult, read_file, run_command, write_file }
+import tasks
+import server/scenarios {
+  CommandResult, read_file, run_command, start_command, wait_for, write_file,
+}
 
 const first = "0 | 1.5 | sandstone | 10YR 5/3 | 0.25 | medium sand\n"
 const good = first + "1.5 | 4 | shale | N 4/ | 0.002 | clay\n"
 const bad = first + "1.5 | 4 | shael | N 4/ | 0.002 | clay\n"
 const fault = "rock \"shael\" isn't on the project's list"
+const marked = first + "!! {fault}\n" + bad[first.size..]
+const kept = "Not saved. The draft is kept in dh1.draft.\n"
 
 // Plays the editor. On its nth run, it copies the text that it's given to shown-n, and saves what
 // typed-n holds, if there's such a file.
@@ -18,6 +23,7 @@ fn run_editor() -> u8 {
   run = io.list_names(".").count(name => name.starts_with("shown-")) + 1
   io.save("./shown-{run}", io.read(file))
   if io.exists("./typed-{run}") { io.save(file, io.read("./typed-{run}")) }
+  if io.exists("editor-waits") { _ = tasks.sleep(1m) }
   if io.exists("editor-fails") { 1 } else { 0 }
 }
 
@@ -49,10 +55,33 @@ test "a log with no errors is saved as it was written" with scenarios {
   })
 }
 
-test "a log with an error isn't saved" with scenarios {
-  in_project([bad], () => {
-    expect run_command("dh1") == CommandResult { exit_code: 1, stderr: "line 2: {fault}\n" }
+test "a log with an error is kept as a draft, and the next run reopens it marked" with scenarios {
+  in_project([bad, marked.replace("| shael", "| shale")], () => {
+    expect run_command("dh1") == CommandResult { exit_code: 1, stderr: "line 2: {fault}\n{kept}" }
     expect read_file("dh1") == first
+    expect read_file("dh1.draft") == bad
+
+    expect run_command("dh1") == CommandResult {
+      stdout: "No errors. Saved dh1.\n",
+      stderr: "Resuming the draft in dh1.draft.\n",
+    }
+
+    expect read_file("shown-2") == marked
+    expect read_file("dh1") == good
+    expect read_file("dh1.draft") is none
+  })
+}
+
+test "a text that can't be kept is printed" with scenarios {
+  in_project([bad], () => {
+    write_file("editor-waits", "")
+    process = start_command("dh1")
+    wait_for(1s, () => read_file("shown-1") is not none)
+    write_file("dh1.draft", "someone else's")
+    expect process.wait_for_exit(1h) == 2
+    expect process.stdout() == bad
+    expect process.stderr().contains("can't keep the draft")
+    expect read_file("dh1.draft") == "someone else's"
   })
 }
 
