@@ -8,6 +8,7 @@ import ./holes { Hole }
 import ./logs
 import ./markers
 import ./names { RockList }
+import ./questions
 
 // The hole's file only gets the very text that has just been checked and had no errors.
 claim before Hole.save(_, text) {
@@ -56,21 +57,26 @@ fn run(path: Path, rocks_path: Path) -> u8 {
     faults = logs.check(text, rocks)
   }
 
-  marked = markers.mark(text, faults)
-  text = marked.unmark(open_in_editor(marked.text))
+  loop {
+    marked = markers.mark(text, faults)
+    text = marked.unmark(open_in_editor(marked.text))
 
-  // This comes first, so that the work survives whatever ends the program from here on.
-  keep_draft(edit hole, text)
+    // This comes first, so that the work survives whatever ends the program from here on.
+    keep_draft(edit hole, text)
 
-  faults = logs.check(text, rocks)
-  if faults.is_empty() {
-    finish(hole, text)
-    return 0
+    // The list is read again, since the cure for an unknown rock may be to add it there.
+    faults = logs.check(text, read_rocks(rocks_path))
+    if faults.is_empty() {
+      finish(hole, text)
+      return 0
+    }
+
+    for line_number, fault in faults { io.print_error("line {line_number}: {fault}") }
+    if not questions.wants_to_reopen() {
+      io.print_error("Not saved. The draft is kept in {hole.draft_path.display()}.")
+      return 1
+    }
   }
-
-  for line_number, fault in faults { io.print_error("line {line_number}: {fault}") }
-  io.print_error("Not saved. The draft is kept in {hole.draft_path.display()}.")
-  1
 }
 
 // If the draft can't be written, this has the only copy of the text, and so it prints that.

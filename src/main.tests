@@ -2,7 +2,8 @@
 import io
 import tasks
 import server/scenarios {
-  CommandResult, read_file, run_command, start_command, wait_for, write_file,
+  CommandResult, HostProcess, power_loss, read_file, run_command, start_command, wait_for,
+  write_file,
 }
 
 const first = "0 | 1.5 | sandstone | 10YR 5/3 | 0.25 | medium sand\n"
@@ -10,6 +11,8 @@ const good = first + "1.5 | 4 | shale | N 4/ | 0.002 | clay\n"
 const bad = first + "1.5 | 4 | shael | N 4/ | 0.002 | clay\n"
 const fault = "rock \"shael\" isn't on the project's list"
 const marked = first + "!! {fault}\n" + bad[first.size..]
+const report = "line 2: {fault}\n"
+const question = "Reopen the draft with the errors marked? No quits and keeps it. [Y/n]\n"
 const kept = "Not saved. The draft is kept in dh1.draft.\n"
 
 // Plays the editor. On its nth run, it copies the text that it's given to shown-n, and saves what
@@ -57,7 +60,7 @@ test "a log with no errors is saved as it was written" with scenarios {
 
 test "a log with an error is kept as a draft, and the next run reopens it marked" with scenarios {
   in_project([bad, marked.replace("| shael", "| shale")], () => {
-    expect run_command("dh1") == CommandResult { exit_code: 1, stderr: "line 2: {fault}\n{kept}" }
+    expect run_command("dh1") == CommandResult { exit_code: 1, stderr: report + question + kept }
     expect read_file("dh1") == first
     expect read_file("dh1.draft") == bad
 
@@ -69,6 +72,74 @@ test "a log with an error is kept as a draft, and the next run reopens it marked
     expect read_file("shown-2") == marked
     expect read_file("dh1") == good
     expect read_file("dh1.draft") is none
+  })
+}
+
+test "the draft is reopened, with fresh markers, until it's right" with scenarios {
+  gap = "gap: starts at 2, but the interval above ends at 1.5"
+  shifted = "2 | 4 | shale | N 4/ | 0.002 | clay\n"
+  typed = [bad, first + "!! {fault}\n" + shifted, first + "!! {gap}\n" + good[first.size..]]
+  in_project(typed, () => {
+    expect run_command("dh1", input: each("y\ny\n", "\n YES\r\n")) == CommandResult {
+      stdout: "No errors. Saved dh1.\n",
+      stderr: report + question + "line 2: {gap}\n" + question,
+    }
+
+    expect read_file("shown-2") == marked
+    expect read_file("shown-3") == first + "!! {gap}\n" + shifted
+    expect read_file("dh1") == good
+    expect read_file("dh1.draft") is none
+  })
+}
+
+test "quitting keeps the draft without its markers, and an unclear answer is asked again"
+    with scenarios {
+  in_project([bad], () => {
+    expect run_command("dh1", input: "y\nwhat\nn\n") == CommandResult {
+      exit_code: 1,
+      stderr: report + question + report + question + question + kept,
+    }
+
+    expect read_file("dh1") == first
+    expect read_file("dh1.draft") == bad
+  })
+}
+
+// Starts the checker at a terminal, and waits for its question.
+fn start_until_asked() -> HostProcess {
+  process = start_command("dh1", has_terminal: true)
+  wait_for(1s, () => process.terminal_output().contains("[Y/n]"))
+  process
+}
+
+test "at a terminal, Enter reopens the draft, and a rock can be added to the list meanwhile"
+    with scenarios {
+  in_project([bad], () => {
+    process = start_until_asked()
+    write_file("rocks.txt", "sandstone\nshael")
+    process.type_text("\r")
+    expect process.wait_for_exit(1m) == 0
+    expect read_file("shown-2") == marked
+    expect read_file("dh1") == bad
+  })
+}
+
+test "at a terminal, no, Ctrl-C and Ctrl-D all keep the draft" with scenarios {
+  keys = each("n\r", "\u{3}", "\u{4}")
+  in_project([bad], () => {
+    process = start_until_asked()
+    process.type_text(keys)
+    expect process.wait_for_exit(1m) == 1
+    expect read_file("dh1") == first
+    expect read_file("dh1.draft") == bad
+  })
+}
+
+test "the draft survives a power cut while the question is open" with scenarios {
+  in_project([bad], () => {
+    _ = start_until_asked()
+    power_loss()
+    expect read_file("dh1.draft") == bad
   })
 }
 

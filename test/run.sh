@@ -30,3 +30,12 @@ cmp good holes/dh1
 
 expect_exit 2 no-such-editor holes/dh1
 cmp good holes/dh1
+
+# The kept draft comes back marked, and is reopened once more before it's mended.
+cat > mend <<'END'
+if [ -e shown ]; then sed 's/| fine sand/| medium sand/' shown > "$1"; else cp "$1" shown; fi
+END
+echo y | expect_exit 0 'sh mend' holes/dh1
+{ echo '!! 0.25 mm is medium sand, not "fine sand"'; cat bad; } | cmp - shown
+cmp good holes/dh1
+[ "$(ls -A holes)" = dh1 ]
