@@ -1,9 +1,15 @@
 // A hole's file on the disk, and the draft that's kept beside it until the file is saved.
+import codec
 import file_changes { Snapshot }
 import io
+import sha256
 import ./descriptions
 
 const new_log = "# {descriptions.columns}\n"
+const stamp_prefix = "# lithcheck draft of version "
+
+// The hole's file has changed since its draft was begun.
+pub data StaleDraft {}
 
 // Each Snapshot is what this run last saw in that file, so that it can't overwrite anyone else.
 pub type Hole {
@@ -23,7 +29,19 @@ pub fn Hole.open(path: Path) -> Hole {
 
 fn as_text(bytes: [u8], path: Path) -> Text { bytes.utf8() else fail io.error(path, :not_utf8) }
 
-pub fn Hole.kept_draft(self) -> Text? { as_text(try @draft.bytes, @draft_path) }
+// A draft's first line, which says what version of the hole's file it was begun from.
+fn Hole.stamp(self) -> Text { stamp_prefix + codec.hex(sha256.sha256(@original)[..8]) }
+
+// A draft whose stamp has been deleted by hand is taken to be up to date.
+pub fn Hole.kept_draft(self) -> Text? {
+  contents = as_text(try @draft.bytes, @draft_path)
+  (first_line, some(text)) = contents.cut('\n') else return contents
+  if not first_line.starts_with(stamp_prefix) { return contents }
+
+  // If the file already has the draft's text, the last run was cut off just after it saved.
+  if first_line.trim_end() != @stamp() and text != @original { fail StaleDraft {} }
+  text
+}
 
 pub fn Hole.keep_draft(edit self, text: Str) {
   claim before Snapshot.replace_if_unchanged(_, path, _, _) {
@@ -32,8 +50,9 @@ pub fn Hole.keep_draft(edit self, text: Str) {
 
   claim never uses files except [Snapshot.replace_if_unchanged]
 
-  @draft.replace_if_unchanged(@draft_path, text)
-  @draft = Snapshot { bytes: text.bytes }
+  contents = "{@stamp()}\n{text}"
+  @draft.replace_if_unchanged(@draft_path, contents)
+  @draft = Snapshot { bytes: contents.bytes }
 }
 
 pub fn Hole.remove_draft(self) { @draft.remove_if_unchanged(@draft_path) }

@@ -51,7 +51,7 @@ fn run(path: Path, rocks_path: Path) -> u8 {
   rocks = read_rocks(rocks_path)
   var hole = Hole.open(path)
   var text = hole.original, faults: logs.Faults = Map()
-  if hole.kept_draft() is some(draft) {
+  if kept_draft(hole) is some(draft) {
     io.print_error("Resuming the draft in {hole.draft_path.display()}.")
     text = draft
     faults = logs.check(text, rocks)
@@ -76,6 +76,14 @@ fn run(path: Path, rocks_path: Path) -> u8 {
       io.print_error("Not saved. The draft is kept in {hole.draft_path.display()}.")
       return 1
     }
+  }
+}
+
+fn kept_draft(hole: Hole) -> Text? {
+  hole.kept_draft() catch holes.StaleDraft(_) {
+    change = "{hole.path.display()} has changed since {hole.draft_path.display()} was begun"
+    remedy = "Delete the draft, or bring it up to date and delete its first line"
+    fail Stop { message: "{change}. {remedy}" }
   }
 }
 

@@ -18,7 +18,7 @@ const kept = "Not saved. The draft is kept in dh1.draft.\n"
 // Plays the editor. On its nth run, it copies the text that it's given to shown-n, and saves what
 // typed-n holds, if there's such a file.
 fn editor(_name: Str) -> u8 {
-  run_editor() catch e { panic("{e}") }
+  run_editor() catch e { io.report(1, "editor: {e}") }
 }
 
 fn run_editor() -> u8 {
@@ -45,6 +45,9 @@ fn in_project(typed: [Text], scene: fn()) {
   )
 }
 
+// What the draft holds below its stamp.
+fn draft_text() -> Text? { try (try read_file("dh1.draft")).cut('\n').1 }
+
 fn stopped(message: Str) -> CommandResult {
   CommandResult { exit_code: 2, stderr: "lithcheck: {message}\n" }
 }
@@ -62,7 +65,7 @@ test "a log with an error is kept as a draft, and the next run reopens it marked
   in_project([bad, marked.replace("| shael", "| shale")], () => {
     expect run_command("dh1") == CommandResult { exit_code: 1, stderr: report + question + kept }
     expect read_file("dh1") == first
-    expect read_file("dh1.draft") == bad
+    expect draft_text() == bad
 
     expect run_command("dh1") == CommandResult {
       stdout: "No errors. Saved dh1.\n",
@@ -101,7 +104,7 @@ test "quitting keeps the draft without its markers, and an unclear answer is ask
     }
 
     expect read_file("dh1") == first
-    expect read_file("dh1.draft") == bad
+    expect draft_text() == bad
   })
 }
 
@@ -131,7 +134,7 @@ test "at a terminal, no, Ctrl-C and Ctrl-D all keep the draft" with scenarios {
     process.type_text(keys)
     expect process.wait_for_exit(1m) == 1
     expect read_file("dh1") == first
-    expect read_file("dh1.draft") == bad
+    expect draft_text() == bad
   })
 }
 
@@ -139,7 +142,7 @@ test "the draft survives a power cut while the question is open" with scenarios 
   in_project([bad], () => {
     _ = start_until_asked()
     power_loss()
-    expect read_file("dh1.draft") == bad
+    expect draft_text() == bad
   })
 }
 
@@ -153,6 +156,62 @@ test "a text that can't be kept is printed" with scenarios {
     expect process.stdout() == bad
     expect process.stderr().contains("can't keep the draft")
     expect read_file("dh1.draft") == "someone else's"
+  })
+}
+
+test "a change that's made during the edit isn't overwritten, then or by the next run"
+    with scenarios {
+  in_project([good], () => {
+    write_file("editor-waits", "")
+    process = start_command("dh1")
+    wait_for(1s, () => read_file("shown-1") is not none)
+    write_file("dh1", "# Ann's\n")
+    expect process.wait_for_exit(1h) == 2
+    expect process.stderr().ends_with("Your text is kept in dh1.draft\n")
+
+    expect run_command("dh1") == stopped(
+      "dh1 has changed since dh1.draft was begun. Delete the draft, or bring it up to date and delete its first line"
+    )
+
+    expect read_file("dh1") == "# Ann's\n"
+    expect draft_text() == good
+
+    write_file("dh1.draft", "# Ann's\n" + good)
+    expect run_command("dh1").exit_code == 0
+    expect read_file("dh1") == "# Ann's\n" + good
+  })
+}
+
+test "of two runs at once, neither loses its text" with scenarios {
+  texts = [each(good, bad) + "# Ann\n", each(good, bad) + "# Bob\n"]
+  in_project(texts, () => {
+    write_file("editor-waits", "")
+    ann = start_command("dh1", piped_input: [])
+    wait_for(1s, () => read_file("shown-1") is not none)
+    bob = start_command("dh1", piped_input: [])
+    for index, process in [ann, bob] {
+      expect process.wait_for_exit(1h) is not none
+      expect process.exit_code() != 0 or read_file("dh1") == texts[index]
+    }
+
+    for text in texts {
+      expect read_file("dh1") == text
+        or draft_text() == text
+        or [ann, bob].any(run => run.stdout() == text)
+    }
+  })
+}
+
+test "whatever fails while a draft is saved, the next run finishes the job" with scenarios {
+  in_project([bad, good], () => {
+    expect run_command("dh1").exit_code == 1
+    simulate(() => { _ = run_command("dh1") })
+    expect read_file("dh1") == good or (read_file("dh1") == first and draft_text() is not none)
+
+    for run in 2..=3 { write_file("typed-{run}", good) }
+    expect run_command("dh1").exit_code == 0
+    expect read_file("dh1") == good
+    expect read_file("dh1.draft") is none
   })
 }
 
