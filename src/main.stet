@@ -25,7 +25,7 @@ claim never uses files except [
 
 // Opens a hole's interval descriptions in your editor, and saves them once every line is right.
 data Options {
-  hole: cli.File,    // the hole's file, in this folder or below it
+  hole: cli.File,    // the hole's file, which is made if it's new
   rocks: cli.File?,  // the project's rock names, one on each line (default: rocks.txt)
 }
 
@@ -37,7 +37,8 @@ type Stop { message: Text }
 fn main() -> u8 {
   options = cli.read<Options>("lithcheck") catch e { return cli.report(e) }
   rocks_path: Path = if options.rocks is some(file) { file.path() } else { "rocks.txt" }
-  run(options.hole.path(), rocks_path) catch e {
+  folder: Path = "{options.hole.setting().parent_folder()}"
+  run(options.hole.path(), folder, rocks_path) catch e {
     message = match e {
       Stop(stop) => stop.message
       io.Error(failure) => failure.unquoted()
@@ -47,7 +48,10 @@ fn main() -> u8 {
   }
 }
 
-fn run(path: Path, rocks_path: Path) -> u8 {
+fn run(path: Path, folder: Path, rocks_path: Path) -> u8 {
+  // Otherwise a mistyped folder would only be noticed once the log had been typed in.
+  if not io.exists(folder) { fail io.error(folder, :missing) }
+
   rocks = read_rocks(rocks_path)
   var hole = Hole.open(path)
   var text = hole.original, faults: logs.Faults = Map()

@@ -39,3 +39,9 @@ echo y | expect_exit 0 'sh mend' holes/dh1
 { echo '!! 0.25 mm is medium sand, not "fine sand"'; cat bad; } | cmp - shown
 cmp good holes/dh1
 [ "$(ls -A holes)" = dh1 ]
+
+# The hole needn't be in the working folder.
+mkdir elsewhere
+cd elsewhere
+expect_exit 0 'cp ../good' ../holes/dh2 --rocks ../rocks.txt
+cmp ../good ../holes/dh2
