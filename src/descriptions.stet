@@ -2,6 +2,7 @@
 import unicode
 import ./colors
 import ./grains
+import ./markers
 import ./names { RockList }
 import ./numbers { Number }
 
@@ -28,6 +29,9 @@ pub fn read_line(line: Str) -> Line {
   }
 
   if text.is_empty() or text.starts_with("#") { return :note }
+  if text.starts_with(markers.prefix) {
+    return :unreadable("this is an old or edited marker: delete it, but keep any text of yours")
+  }
 
   fields = text.split('|').map(field => unicode.words(field).join(" "))
   [top, base, rock, color, size, class] =

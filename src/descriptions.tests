@@ -46,3 +46,8 @@ test "a line has six fields" {
 test "damaged text is an error even in a comment" {
   expect read_line(each("# gr\u{fffd}s", "# DH-1\r0 | 1 | cheese")) is :unreadable(_)
 }
+
+test "a marker that was joined to its line is pointed out" {
+  expect errors_in("!! size 0 should be above zero 0 | 1 | siltstone | N5 | 0.001 | clay")
+    == ["this is an old or edited marker: delete it, but keep any text of yours"]
+}
