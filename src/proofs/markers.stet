@@ -5,10 +5,7 @@ proof fn join_then_split(lines: [[u8]]) {
   decreases lines.size
   claim lines.join("\n").parts('\n') == lines
 
-  if lines.size > 1 {
-    join_then_split(lines[..lines.size - 1])
-    parts_join(lines[..lines.size - 1].join("\n"), '\n', lines[lines.size - 1])
-  }
+  if lines.size > 1 { join_then_split(lines[..lines.size - 1]) }
 }
 
 spec fn only(lines: [[u8]], written: Set<List<u8>>) -> [[u8]] {
