@@ -14,3 +14,16 @@
 5. A rock name is accepted only if it's on the project's list.
 6. The intervals that I save have no gaps and no overlaps.
 7. What I saved in the editor isn't lost when I quit or a save fails, and it doesn't overwrite what someone else saved meanwhile.
+
+## Other rules that a user would notice
+- Rock names and grain classes are compared without regard to case or spacing. A color's letters have to be capitals.
+- Numbers are digits with an optional point. There's no sign, exponent, unit or decimal comma.
+- The list of rocks may have blank lines and # comments. It's read again after each edit, and the program stops if it's missing or empty.
+- A hole's own file opens without markers, and a resumed draft opens with them. A draft is kept without them.
+- Only the markers that this round put in are taken out. One that was edited, or a line of your own that starts with `!! `, stays and is an error.
+- A new hole starts as a heading, and its file is only made if that's changed. A log with no intervals has no errors, so it's saved.
+- Enter reopens the draft. Ctrl-C, Ctrl-D or the end of the input quits. With no terminal, answers are read as lines from standard input.
+- A draft's first line says which version of the hole it was begun from, and isn't shown in the editor. If the hole has changed since, the program stops until the draft, or that line, is deleted.
+- If the draft can't be written, or another run has changed it, the text is printed on standard output and nothing is saved.
+- If the editor exits with an error, the hole and the draft stay as they were. Anything that it saved is left, with its markers, in a temporary file that the message names.
+- A file that isn't UTF-8 isn't opened. A line with U+FFFD (which replaces other bytes that the editor saves) or a lone carriage return is an error, even in a comment.
