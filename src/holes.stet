@@ -1,6 +1,7 @@
 // A hole's file on the disk, and the draft that's kept beside it until the file is saved.
 import codec
 import file_changes { Snapshot }
+import file_details
 import io
 import sha256
 import ./descriptions
@@ -10,6 +11,9 @@ const stamp_prefix = "# lithcheck draft of version "
 
 // The hole's file has changed since its draft was begun.
 pub data StaleDraft {}
+
+// A link makes one file of the hole and its draft, so keeping a draft would save it unchecked.
+pub data LinkedDraft {}
 
 // Each Snapshot is what this run last saw in that file, so that it can't overwrite anyone else.
 pub type Hole {
@@ -22,9 +26,16 @@ pub type Hole {
 
 pub fn Hole.open(path: Path) -> Hole {
   draft_path: Path = "{path}.draft"
+  if are_linked(path, draft_path) { fail LinkedDraft {} }
+
   file = file_changes.snapshot(path)
   original = if file.bytes is some(bytes) { as_text(bytes, path) } else { new_log }
   Hole { path, draft_path, original, file, draft: file_changes.snapshot(draft_path) }
+}
+
+// Unlike `io.is_same_file`, this also sees a link to a file that hasn't been made yet.
+fn are_linked(path: Path, draft_path: Path) -> Bool {
+  io.is_within(file_details.resolve_link(path), file_details.resolve_link(draft_path))
 }
 
 fn as_text(bytes: [u8], path: Path) -> Text { bytes.utf8() else fail io.error(path, :not_utf8) }
@@ -48,7 +59,13 @@ pub fn Hole.keep_draft(edit self, text: Str) {
     path.display() == (old @draft_path).display()
   }
 
-  claim never uses files except [Snapshot.replace_if_unchanged]
+  claim before Snapshot.replace_if_unchanged(_, _, _, _) {
+    are_linked(old @path, old @draft_path) returned false
+  }
+
+  claim never uses files except [files.read, Snapshot.replace_if_unchanged]
+
+  if are_linked(@path, @draft_path) { fail LinkedDraft {} }
 
   contents = "{@stamp()}\n{text}"
   @draft.replace_if_unchanged(@draft_path, contents)

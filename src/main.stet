@@ -31,6 +31,8 @@ data Options {
 
 Options is cli.Cli { hole as "HOLE", rocks as "--rocks FILE" }
 
+const linked_draft = "the hole and its draft are the same file. Remove the link between them"
+
 // A reason to stop, other than errors in the log.
 type Stop { message: Text }
 
@@ -41,6 +43,7 @@ fn main() -> u8 {
   run(options.hole.path(), folder, rocks_path) catch e {
     message = match e {
       Stop(stop) => stop.message
+      holes.LinkedDraft(_) => linked_draft
       io.Error(failure) => failure.unquoted()
     }
 
@@ -95,7 +98,12 @@ fn kept_draft(hole: Hole) -> Text? {
 fn keep_draft(edit hole: Hole, text: Str) {
   hole.keep_draft(text) catch e {
     io.write_stdout(text)
-    fail Stop { message: "can't keep the draft, so your text was printed instead: {e.unquoted()}" }
+    reason = match e {
+      holes.LinkedDraft(_) => linked_draft
+      io.Error(failure) => failure.unquoted()
+    }
+
+    fail Stop { message: "can't keep the draft, so your text was printed instead: {reason}" }
   }
 }
 

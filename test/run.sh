@@ -40,6 +40,33 @@ echo y | expect_exit 0 'sh mend' holes/dh1
 cmp good holes/dh1
 [ "$(ls -A holes)" = dh1 ]
 
+# A link either way between a hole and its draft is refused, whether or not the file is there yet.
+mkdir links
+cp good links/a
+ln -s a links/a.draft
+ln -s ../links/b links/b.draft
+cp good links/c.draft
+ln -s c.draft links/c
+ln -s d.draft links/d
+for hole in a b c d; do
+  expect_exit 2 'cp bad' links/$hole < /dev/null
+  grep -qx 'lithcheck: the hole and its draft are the same file.*' err
+done
+cmp good links/a
+cmp good links/c
+[ ! -e links/b ]
+[ ! -e links/d ]
+
+# So is a link that's made during the edit, and the text is printed.
+expect_exit 2 'ln -s e links/e.draft; cp bad' links/e < /dev/null
+cmp bad out
+[ ! -e links/e ]
+
+# A hole may be a link to any other file.
+ln -s ../holes/dh3 links/f
+expect_exit 0 'cp good' links/./f
+cmp good holes/dh3
+
 # The hole needn't be in the working folder.
 mkdir elsewhere
 cd elsewhere
