@@ -47,10 +47,13 @@ fn Hole.stamp(self) -> Text { stamp_prefix + codec.hex(sha256.sha256(@original)[
 pub fn Hole.kept_draft(self) -> Text? {
   contents = as_text(try @draft.bytes, @draft_path)
   (first_line, some(text)) = contents.cut('\n') else return contents
-  if not first_line.starts_with(stamp_prefix) { return contents }
+
+  // An editor that opens the draft directly may add a byte-order mark or change the line endings.
+  stamp = first_line.trim_prefix("\u{feff}").trim()
+  if not stamp.starts_with(stamp_prefix) { return contents }
 
   // If the file already has the draft's text, the last run was cut off just after it saved.
-  if first_line.trim_end() != @stamp() and text != @original { fail StaleDraft {} }
+  if stamp != @stamp() and text != @original { fail StaleDraft {} }
   text
 }
 

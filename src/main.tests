@@ -182,6 +182,23 @@ test "a change that's made during the edit isn't overwritten, then or by the nex
   })
 }
 
+test "a stamp still counts after an editor has put a byte-order mark or a space before it"
+    with scenarios {
+  start = each("\u{feff}", " ")
+  in_project([bad], () => {
+    expect run_command("dh1").exit_code == 1
+    draft = read_file("dh1.draft") else panic("no draft")
+    write_file("dh1.draft", start + draft.replace("shael", "shale").replace("\n", "\r\n"))
+    write_file("dh1", "# Ann's\n")
+    expect run_command("dh1").stderr.contains("dh1 has changed since dh1.draft was begun")
+    expect read_file("dh1") == "# Ann's\n"
+
+    write_file("dh1", first)
+    expect run_command("dh1").exit_code == 0
+    expect read_file("dh1") == good.replace("\n", "\r\n")
+  })
+}
+
 test "of two runs at once, neither loses its text" with scenarios {
   texts = [each(good, bad) + "# Ann\n", each(good, bad) + "# Bob\n"]
   in_project(texts, () => {
