@@ -27,4 +27,4 @@
 - If a symbolic link makes the hole and its draft the same file, the program stops.
 - If the draft can't be written, or another run has changed it, the text is printed on standard output and nothing is saved.
 - If the editor exits with an error, the hole and the draft stay as they were. Anything that it saved is left, with its markers, in a temporary file that the message names.
-- A file that isn't UTF-8 isn't opened. A line with U+FFFD (which replaces other bytes that the editor saves) or a lone carriage return is an error, even in a comment.
+- A file that isn't UTF-8 isn't opened. A line with U+FFFD (which replaces other bytes that the editor saves) or a lone carriage return is an error, even in a comment. The one exception is a carriage return that ends the file.

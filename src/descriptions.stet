@@ -24,7 +24,7 @@ pub fn read_line(line: Str) -> Line {
     return :unreadable("retype \u{fffd}, and save the file as UTF-8")
   }
 
-  if text.has('\r') {
+  if line.trim_suffix("\r").has('\r') {
     return :unreadable("end each line with LF or CR LF, not with CR alone")
   }
 

@@ -47,6 +47,13 @@ test "damaged text is an error even in a comment" {
   expect read_line(each("# gr\u{fffd}s", "# DH-1\r0 | 1 | cheese")) is :unreadable(_)
 }
 
+test "a carriage return is only allowed as a line's last character" {
+  line = each("", "# DH-1", "0 | 1 | sandstone | N5 | 2 | granule")
+  expect errors_in(line + "\r") == []
+  expect errors_in(each("\r " + line, line + "\r ", line + "\r\r"))
+    == ["end each line with LF or CR LF, not with CR alone"]
+}
+
 test "a marker that was joined to its line is pointed out" {
   expect errors_in("!! size 0 should be above zero 0 | 1 | siltstone | N5 | 0.001 | clay")
     == ["this is an old or edited marker: delete it, but keep any text of yours"]
