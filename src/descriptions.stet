@@ -49,7 +49,7 @@ pub spec fn goes_down(description: Description) -> Bool {
 pub spec fn has_right_class(description: Description) -> Bool {
   Number.parse(description.size) is some(size)
     and size.numerator.value() > 0
-    and grains.classify(size).is_named(names.key(description.class))
+    and grains.is_in_class(size, names.key(description.class))
 }
 
 pub spec fn is_valid(description: Description, rocks: RockList) -> Bool {

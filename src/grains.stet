@@ -27,24 +27,23 @@ spec fn reaches(size: Number, numerator: Int, denominator: Int) -> Bool {
   size.numerator.value() * denominator >= numerator * size.denominator.value()
 }
 
-// The scale as it's published in millimetres, which shares nothing with the phi column.
-pub spec fn is_in_class(size: Number, class: GrainClass) -> Bool {
-  match class {
-    :boulder => reaches(size, 256, 1)
-    :cobble => reaches(size, 64, 1) and not reaches(size, 256, 1)
-    :pebble => reaches(size, 4, 1) and not reaches(size, 64, 1)
-    :granule => reaches(size, 2, 1) and not reaches(size, 4, 1)
-    :very_coarse_sand => reaches(size, 1, 1) and not reaches(size, 2, 1)
-    :coarse_sand => reaches(size, 1, 2) and not reaches(size, 1, 1)
-    :medium_sand => reaches(size, 1, 4) and not reaches(size, 1, 2)
-    :fine_sand => reaches(size, 1, 8) and not reaches(size, 1, 4)
-    :very_fine_sand => reaches(size, 1, 16) and not reaches(size, 1, 8)
-    :coarse_silt => reaches(size, 1, 32) and not reaches(size, 1, 16)
-    :medium_silt => reaches(size, 1, 64) and not reaches(size, 1, 32)
-    :fine_silt => reaches(size, 1, 128) and not reaches(size, 1, 64)
-    :very_fine_silt => reaches(size, 1, 256) and not reaches(size, 1, 128)
-    :clay => not reaches(size, 1, 256)
-  }
+// The scale as it's published, by name and in millimetres. It shares nothing with the table.
+pub spec fn is_in_class(size: Number, name: [u8]) -> Bool {
+  (name == "boulder" and reaches(size, 256, 1))
+    or (name == "cobble" and reaches(size, 64, 1) and not reaches(size, 256, 1))
+    or (name == "pebble" and reaches(size, 4, 1) and not reaches(size, 64, 1))
+    or (name == "granule" and reaches(size, 2, 1) and not reaches(size, 4, 1))
+    or (name == "very coarse sand" and reaches(size, 1, 1) and not reaches(size, 2, 1))
+    or (name == "coarse sand" and reaches(size, 1, 2) and not reaches(size, 1, 1))
+    or (name == "medium sand" and reaches(size, 1, 4) and not reaches(size, 1, 2))
+    or (name == "fine sand" and reaches(size, 1, 8) and not reaches(size, 1, 4))
+    or (name == "very fine sand" and reaches(size, 1, 16) and not reaches(size, 1, 8))
+    or (name == "silt" and reaches(size, 1, 256) and not reaches(size, 1, 16))
+    or (name == "coarse silt" and reaches(size, 1, 32) and not reaches(size, 1, 16))
+    or (name == "medium silt" and reaches(size, 1, 64) and not reaches(size, 1, 32))
+    or (name == "fine silt" and reaches(size, 1, 128) and not reaches(size, 1, 64))
+    or (name == "very fine silt" and reaches(size, 1, 256) and not reaches(size, 1, 128))
+    or (name == "clay" and not reaches(size, 1, 256))
 }
 
 fn is_within_phi(size: Number, phi: Phi) -> Bool {
@@ -54,7 +53,9 @@ fn is_within_phi(size: Number, phi: Phi) -> Bool {
 }
 
 pub fn classify(size: Number) -> GrainClass {
-  claim is_in_class(size, result)
+  // The label is what an error tells the geologist to write, so it has to be right and unambiguous.
+  claim is_in_class(size, result.label) and result.label != "silt"
+  claim every name: Text { result.is_named(name) == is_in_class(size, name) }
 
   GrainClass.all.first_where(class => class.max_phi is some(phi) and is_within_phi(size, phi))
     else :clay

@@ -15,8 +15,16 @@ pub spec fn is_equal(a: Number, b: Number) -> Bool {
   a.numerator.value() * b.denominator.value() == b.numerator.value() * a.denominator.value()
 }
 
+spec fn is_decimal(text: [u8]) -> Bool {
+  (any byte in text { '0' <= byte <= '9' })
+    and (every byte in text { '0' <= byte <= '9' or byte == '.' })
+    and text.count_of('.') <= 1
+}
+
 // Reads digits with an optional point, as in 12, 0.25 or .25. There's no sign or exponent.
 pub fn Number.parse(text: Str) -> Number? {
+  claim (result is not none) == is_decimal(text)
+
   // No digit is rounded or dropped.
   claim if result is some(number) {
     number.numerator.value() == value_of_digits(text.cut('.').0 + (text.cut('.').1 else ""), 10)
