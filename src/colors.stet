@@ -37,8 +37,28 @@ pub spec fn spells(text: [u8], color: Color) -> Bool {
   }
 }
 
+// The chart's ranges as README.md gives them. This shares nothing with the types above.
+pub spec fn is_on_chart(text: [u8]) -> Bool {
+  if text.strip_prefix("N") is some(rest) {
+    (value, chroma) = (rest.strip_prefix(" ") else rest).cut('/')
+    return is_chart_value(value) and (chroma is none or chroma == "" or chroma == "0")
+  }
+
+  (page, some(chip)) = text.cut(' ') else return false
+  (value, some(chroma)) = chip.cut('/') else return false
+  is_chart_page(page) and is_chart_value(value) and chroma is ['1'..='8']
+}
+
+spec fn is_chart_page(page: [u8]) -> Bool {
+  any step in ["2.5", "5", "7.5", "10"] {
+    any hue in ["R", "YR", "Y", "GY", "G", "BG", "B", "PB", "P", "RP"] { page == step + hue }
+  }
+}
+
+spec fn is_chart_value(value: [u8]) -> Bool { value is ['1'..='9'] | ['1'..='9', '.', '5'] }
+
 pub fn parse(text: Str) -> Color fails ColorError {
-  // Only a color whose parts are in the ranges of the types above is accepted.
+  claim succeeds == is_on_chart(text)
   claim if succeeds { spells(text, result) }
 
   if text.strip_prefix("N") is some(rest) { return :neutral(parse_gray(rest.trim_prefix(" "))) }

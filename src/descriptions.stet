@@ -55,7 +55,7 @@ pub spec fn has_right_class(description: Description) -> Bool {
 pub spec fn is_valid(description: Description, rocks: RockList) -> Bool {
   goes_down(description)
     and rocks.has(description.rock)
-    and colors.parse(description.color) returns _
+    and colors.is_on_chart(description.color)
     and has_right_class(description)
 }
 
