@@ -8,6 +8,12 @@ pub type RockList { keys: Set<Text> }
 
 // Reads one name from each line, leaving out blank lines and those that start with #.
 pub fn RockList.parse(text: Str) -> RockList {
+  claim every name: Text {
+    result.has(name) == any line in text.lines() {
+      key(line) == key(name) and key(line) != "" and not key(line).starts_with("#")
+    }
+  }
+
   names = text.lines().map(key).filter(name => not name.is_empty() and not name.starts_with("#"))
   RockList { keys: Set.of(names) }
 }
@@ -15,6 +21,12 @@ pub fn RockList.parse(text: Str) -> RockList {
 pub fn RockList.is_empty(self) -> Bool { @keys.is_empty() }
 
 pub fn RockList.has(self, name: Str) -> Bool { @keys.has(key(name)) }
+
+test key {
+  " Very\t FINE\u{a0}sand\r" => "very fine sand"
+  "veryfine sand"            => "veryfine sand"
+  "Sandstone, 2-mica"        => "sandstone, 2-mica"
+}
 
 test "a rock is found whatever its case and spacing, but only by its whole name" {
   rocks = RockList.parse("\u{feff}Shale\r\n\n  # clastics\nsandstone,  arkosic\nGrès")
