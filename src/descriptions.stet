@@ -15,7 +15,42 @@ pub type Line =
   | interval(Description)
   | unreadable(reason: Text)
 
+// A line without a byte-order mark, or the white space at its ends.
+spec fn content(line: Str) -> Str { unicode.trim(line.trim_prefix("\u{feff}")) }
+
+spec fn is_damaged(line: Str) -> Bool {
+  content(line).contains("\u{fffd}") or any at in 0..line.size - 1 { line[at] == '\r' }
+}
+
+pub spec fn is_note(line: Str) -> Bool {
+  not is_damaged(line) and (content(line) == "" or content(line)[0] == '#')
+}
+
+pub spec fn is_interval(line: Str) -> Bool {
+  not is_damaged(line)
+    and not content(line).starts_with("#")
+    and not content(line).starts_with("!! ")
+    and content(line).parts('|').size == 6
+}
+
 pub fn read_line(line: Str) -> Line {
+  claim (result is :note) == is_note(line)
+  claim (result is :interval(_)) == is_interval(line)
+
+  // Each field is its own column's words, with one space between them.
+  claim if result is :interval(found) {
+    every column, field in [
+      found.top,
+      found.base,
+      found.rock,
+      found.color,
+      found.size,
+      found.class,
+    ] {
+      field == names.single_spaced(content(line).parts('|')[column])
+    }
+  }
+
   text = unicode.trim(line.trim_prefix("\u{feff}"))
 
   // These come before the test for a comment. Bytes that weren't UTF-8 have already been replaced,
@@ -33,7 +68,7 @@ pub fn read_line(line: Str) -> Line {
     return :unreadable("this is an old or edited marker: delete it, but keep any text of yours")
   }
 
-  fields = text.split('|').map(field => unicode.words(field).join(" "))
+  fields = text.split('|').list().map(names.single_spaced)
   [top, base, rock, color, size, class] =
     fields else return :unreadable("expected 6 fields ({columns}), but found {fields.size}")
 

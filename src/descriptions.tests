@@ -12,6 +12,17 @@ test "a good line has no errors, however it's spaced" {
   expect errors_in("0 | 1.5 | siltstone | N 5/ | 0.02 | silt") == []
 }
 
+test "each field comes from its own column, and a # only begins a comment at the start" {
+  expect read_line(" a | b  b|#c |d|\te | f # g") == :interval(Description {
+    top: "a",
+    base: "b b",
+    rock: "#c",
+    color: "d",
+    size: "e",
+    class: "f # g",
+  })
+}
+
 test "blank lines and comments are notes" {
   expect read_line(each("", " \t\r", "# DH-1", "  # 0 | 1", "\u{feff}# DH-1")) == :note
 }

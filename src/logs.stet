@@ -6,7 +6,12 @@ import ./numbers { Number }
 // What's wrong with each faulty line, in order, by its line number from 1.
 pub type Faults = Map<Int, Text>
 
-pub fn read_lines(text: Str) -> List<Line> { text.split('\n').list().map(descriptions.read_line) }
+pub fn read_lines(text: Str) -> List<Line> {
+  claim result.size == text.parts('\n').size
+  claim every index, line in text.parts('\n') { result[index] == descriptions.read_line(line) }
+
+  text.split('\n').list().map(descriptions.read_line)
+}
 
 pub spec fn intervals(lines: [Line]) -> [Description] {
   last = lines.last() else return []

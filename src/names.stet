@@ -1,8 +1,11 @@
 // Names that people type, and the project's list of rock names.
 import unicode
 
+// The words of `text`, with one space between them.
+pub fn single_spaced(text: Str) -> Text { unicode.words(text).join(" ") }
+
 // Two names are the same if they differ only in case, in spacing or in how an accent is encoded.
-pub fn key(name: Str) -> Text { unicode.name_key(unicode.words(name).join(" ")) }
+pub fn key(name: Str) -> Text { unicode.name_key(single_spaced(name)) }
 
 pub type RockList { keys: Set<Text> }
 
@@ -21,6 +24,12 @@ pub fn RockList.parse(text: Str) -> RockList {
 pub fn RockList.is_empty(self) -> Bool { @keys.is_empty() }
 
 pub fn RockList.has(self, name: Str) -> Bool { @keys.has(key(name)) }
+
+test single_spaced {
+  " 10YR\t\u{a0}5/3 \r" => "10YR 5/3"
+  "1 2.5"               => "1 2.5"
+  " "                   => ""
+}
 
 test key {
   " Very\t FINE\u{a0}sand\r" => "very fine sand"
