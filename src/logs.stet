@@ -32,8 +32,37 @@ pub spec fn is_valid(lines: [Line], rocks: RockList) -> Bool {
     and (every i in 1..column.size { meets(column[i - 1], column[i]) })
 }
 
+// The interval that the line after these has to meet. There's none if an unreadable line is nearer.
+spec fn nearest_interval(lines: [Line]) -> Description? {
+  match try lines.last() {
+    :note => nearest_interval(lines[..lines.size - 1])
+    :interval(description) => description
+    :unreadable(_) => none
+  }
+}
+
+spec fn has_gap_or_overlap(upper: Description, lower: Description) -> Bool {
+  Number.parse(upper.base) is some(base)
+    and Number.parse(lower.top) is some(top)
+    and not numbers.is_equal(top, base)
+}
+
+pub spec fn is_faulty(lines: [Line], line_number: Int, rocks: RockList) -> Bool {
+  line = lines.get(line_number - 1) else return false
+  match line {
+    :note => false
+    :unreadable(_) => true
+    :interval(description) => not descriptions.is_valid(description, rocks)
+      or (nearest_interval(lines[..line_number - 1]) is some(upper)
+        and has_gap_or_overlap(upper, description))
+  }
+}
+
 pub fn check(text: Str, rocks: RockList) -> Faults {
   claim result.is_empty() == is_valid(read_lines(text), rocks)
+  claim every number: Int {
+    result.has(number) == is_faulty(read_lines(text), number, rocks)
+  }
 
   lines = read_lines(text)
   var faults = Map<Int, Text>()
@@ -41,6 +70,10 @@ pub fn check(text: Str, rocks: RockList) -> Faults {
   for index, line in lines {
     invariant faults.is_empty() == is_valid(lines[..index], rocks)
     invariant if faults.is_empty() { above == intervals(lines[..index]).last() }
+    invariant above == nearest_interval(lines[..index])
+    invariant every number: Int {
+      faults.has(number) == (number <= index and is_faulty(lines, number, rocks))
+    }
 
     match line {
       :note => {}
@@ -68,6 +101,8 @@ fn contact_error(upper: Description, lower: Description) -> Text? {
   claim if descriptions.goes_down(upper) and descriptions.goes_down(lower) {
     (result is none) == meets(upper, lower)
   }
+
+  claim (result is not none) == has_gap_or_overlap(upper, lower)
 
   match (try Number.parse(lower.top)).compare(try Number.parse(upper.base)) {
     :equal => none
