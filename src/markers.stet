@@ -8,9 +8,31 @@ pub const prefix = "!! "
 
 pub type Marked { pub readonly text: Text, markers: Set<List<u8>> }
 
+// Whether `marker` is two or more !s, a space and the message on one line, and ends as `line` does.
+spec fn is_marker(marker: [u8], message: [u8], line: [u8]) -> Bool {
+  rest = " " + message.replace("\n", " ") + if line.ends_with("\r") { "\r".bytes } else { [] }
+  marker.ends_with(rest)
+    and marker.size >= rest.size + 2
+    and every at in 0..marker.size - rest.size { marker[at] == '!' }
+}
+
+// Whether `shown` is `lines`, with one marker just above each that has a fault, and nothing else.
+pub spec fn is_marking(shown: [[u8]], lines: [[u8]], faults: Map<Int, Text>) -> Bool {
+  line = lines.last() else return shown.is_empty()
+  if shown.last() != line { return false }
+
+  lines_above = lines[..lines.size - 1]
+  shown_above = shown[..shown.size - 1]
+  message = faults.get(lines.size) else return is_marking(shown_above, lines_above, faults)
+  shown_above.last() is some(marker)
+    and is_marker(marker, message, line)
+    and is_marking(shown_above[..shown_above.size - 1], lines_above, faults)
+}
+
 // `faults` has a message for each faulty line, by its number from 1.
 pub fn mark(text: Str, faults: Map<Int, Text>) -> Marked {
   claim result.unmark(result.text) == text
+  claim is_marking(result.text.parts('\n'), text.parts('\n'), faults)
 
   lines = text.split('\n').list()
   written = Set.of(lines.map(line => copy line.trim_end().bytes))
@@ -20,6 +42,7 @@ pub fn mark(text: Str, faults: Map<Int, Text>) -> Marked {
     invariant every marker in markers { not written.has(marker) }
     invariant only(marked, written) == lines[..index]
     invariant every each in marked { written.has(each.trim_end()) or markers.has(each.trim_end()) }
+    invariant is_marking(marked, lines[..index], faults)
 
     if faults.get(index + 1) is some(message) {
       marker = marker_above(line, message, written)
@@ -42,10 +65,16 @@ pub fn mark(text: Str, faults: Map<Int, Text>) -> Marked {
 // Returns a line that ends as `line` does, and that's unlike all the lines that were written.
 fn marker_above(line: Str, message: Str, written: Set<List<u8>>) -> Text {
   claim not result.has('\n') and not written.has(result.trim_end())
+  claim is_marker(result, message, line)
 
   var marker = prefix + message.replace("\n", " ")
   if line.ends_with("\r") { marker.push('\r') }
-  while written.has(marker.trim_end()) { marker = "!" + marker }
+  while written.has(marker.trim_end()) {
+    invariant is_marker(marker, message, line)
+
+    marker = "!" + marker
+  }
+
   marker
 }
 
