@@ -29,10 +29,20 @@ pub spec fn is_marking(shown: [[u8]], lines: [[u8]], faults: Map<Int, Text>) -> 
     and is_marking(shown_above[..shown_above.size - 1], lines_above, faults)
 }
 
+spec fn has_line(lines: [[u8]], trimmed: [u8]) -> Bool {
+  any line in lines { line.trim_end() == trimmed }
+}
+
 // `faults` has a message for each faulty line, by its number from 1.
 pub fn mark(text: Str, faults: Map<Int, Text>) -> Marked {
   claim result.unmark(result.text) == text
   claim is_marking(result.text.parts('\n'), text.parts('\n'), faults)
+
+  // So whatever is typed in the editor, `unmark` takes out just the lines that this call added.
+  claim every line: List<u8> {
+    result.markers.has(line)
+      == (has_line(result.text.parts('\n'), line) and not has_line(text.parts('\n'), line))
+  }
 
   lines = text.split('\n').list()
   written = Set.of(lines.map(line => copy line.trim_end().bytes))
@@ -43,6 +53,7 @@ pub fn mark(text: Str, faults: Map<Int, Text>) -> Marked {
     invariant only(marked, written) == lines[..index]
     invariant every each in marked { written.has(each.trim_end()) or markers.has(each.trim_end()) }
     invariant is_marking(marked, lines[..index], faults)
+    invariant every marker in markers { has_line(marked, marker) }
 
     if faults.get(index + 1) is some(message) {
       marker = marker_above(line, message, written)
