@@ -23,14 +23,29 @@ pub type Hole {
   file: Snapshot,
   draft: Snapshot,
 }
+  // No file operation accepts an invalid path, so nothing is ever written to one.
+  claim if @draft_path.is_valid() { @draft_path != @path }
+  claim if @file.bytes is some(bytes) { @original == bytes }
 
 pub fn Hole.open(path: Path) -> Hole {
-  draft_path: Path = "{path}.draft"
+  claim if succeeds {
+    result.path == path
+      and file_changes.snapshot(path) returned (result.file)
+      and file_changes.snapshot(result.draft_path) returned (result.draft)
+  }
+
+  draft_path = draft_path_of(path)
   if are_linked(path, draft_path) { fail LinkedDraft {} }
 
   file = file_changes.snapshot(path)
   original = if file.bytes is some(bytes) { as_text(bytes, path) } else { new_log }
   Hole { path, draft_path, original, file, draft: file_changes.snapshot(draft_path) }
+}
+
+fn draft_path_of(path: Path) -> Path {
+  claim if result.is_valid() { result.bytes.size > path.bytes.size }
+
+  "{path}.draft"
 }
 
 // Unlike `io.is_same_file`, this also sees a link to a file that hasn't been made yet.
@@ -58,14 +73,15 @@ pub fn Hole.kept_draft(self) -> Text? {
 }
 
 pub fn Hole.keep_draft(edit self, text: Str) {
-  claim before Snapshot.replace_if_unchanged(_, path, _, _) {
-    path.display() == (old @draft_path).display()
+  claim before Snapshot.replace_if_unchanged(seen, path, bytes, _) {
+    seen == old @draft
+      and path == old @draft_path
+      and bytes == (old self).stamp() + "\n" + text
+      and are_linked(old @path, old @draft_path) returned false
   }
 
-  claim before Snapshot.replace_if_unchanged(_, _, _, _) {
-    are_linked(old @path, old @draft_path) returned false
-  }
-
+  claim if succeeds { Snapshot.replace_if_unchanged returned _ }
+  claim @path == old @path and @file == old @file and @original == old @original
   claim never uses files except [files.read, Snapshot.replace_if_unchanged]
 
   if are_linked(@path, @draft_path) { fail LinkedDraft {} }
@@ -75,11 +91,20 @@ pub fn Hole.keep_draft(edit self, text: Str) {
   @draft = Snapshot { bytes: contents.bytes }
 }
 
-pub fn Hole.remove_draft(self) { @draft.remove_if_unchanged(@draft_path) }
+pub fn Hole.remove_draft(self) {
+  claim before Snapshot.remove_if_unchanged(seen, path) { seen == @draft and path == @draft_path }
+  claim never uses files except [Snapshot.remove_if_unchanged]
+
+  @draft.remove_if_unchanged(@draft_path)
+}
 
 // Fails if the file has changed since it was opened.
 pub fn Hole.save(self, text: Str) {
-  claim before Snapshot.replace_if_unchanged(_, _, bytes, _) { bytes == text }
+  claim before Snapshot.replace_if_unchanged(seen, path, bytes, _) {
+    seen == @file and path == @path and bytes == text
+  }
+
+  claim if succeeds { Snapshot.replace_if_unchanged returned _ }
   claim never uses files except [Snapshot.replace_if_unchanged]
 
   @file.replace_if_unchanged(@path, text)
