@@ -10,10 +10,36 @@ import ./markers
 import ./names { RockList }
 import ./questions
 
-// The hole's file only gets the very text that has just been checked and had no errors.
-claim before Hole.save(_, text) {
-  last logs.check(checked, _) returned faults and checked == text and faults.is_empty()
+// Whether `text` is what the editor last gave back, less the markers that it was shown.
+spec fn is_latest_edit(text: Str) -> Bool {
+  last markers.mark returned marked
+    and last user.any_editor(shown, _, _) returned :saved(edited)
+    and shown == marked.text
+    and text == marked.unmark(edited)
 }
+
+// Whether `rocks` was read from the list that the command line names, or else from rocks.txt.
+spec fn is_project_list(rocks: RockList) -> Bool {
+  last cli.read<Options> returned options
+    and last io.read_text(path, _) returned list
+    and path == (if options.rocks is some(file) { file.path() } else { default_rocks })
+    and identical(rocks, RockList.parse(list))
+}
+
+spec fn has_passed(text: Str) -> Bool {
+  last logs.check(checked, rocks) returned faults
+    and checked == text
+    and faults.is_empty()
+    and is_project_list(rocks)
+}
+
+// Only the hole that the command line names is saved, and only with what the geologist wrote,
+// once that has been checked against the project's list and had no errors.
+claim before Hole.save(hole, _) {
+  last cli.read<Options> returned options and hole.path == options.hole.path()
+}
+
+claim before Hole.save(_, text) { is_latest_edit(text) and has_passed(text) }
 
 claim never uses files except [
   files.read,
@@ -31,6 +57,7 @@ data Options {
 
 Options is cli.Cli { hole as "HOLE", rocks as "--rocks FILE" }
 
+const default_rocks: Path = "rocks.txt"
 const linked_draft = "the hole and its draft are the same file. Remove the link between them"
 
 // A reason to stop, other than errors in the log.
@@ -38,7 +65,7 @@ type Stop { message: Text }
 
 fn main() -> u8 {
   options = cli.read<Options>("lithcheck") catch e { return cli.report(e) }
-  rocks_path: Path = if options.rocks is some(file) { file.path() } else { "rocks.txt" }
+  rocks_path: Path = if options.rocks is some(file) { file.path() } else { default_rocks }
   folder: Path = "{options.hole.setting().parent_folder()}"
   run(options.hole.path(), folder, rocks_path) catch e {
     message = match e {
