@@ -33,13 +33,59 @@ spec fn has_passed(text: Str) -> Bool {
     and is_project_list(rocks)
 }
 
-// Only the hole that the command line names is saved, and only with what the geologist wrote,
-// once that has been checked against the project's list and had no errors.
-claim before Hole.save(hole, _) {
+spec fn is_named_hole(hole: Hole) -> Bool {
   last cli.read<Options> returned options and hole.path == options.hole.path()
 }
 
-claim before Hole.save(_, text) { is_latest_edit(text) and has_passed(text) }
+// Only the hole that the command line names is saved, and only with what the geologist wrote,
+// once that has been checked against the project's list and had no errors.
+claim before Hole.save(hole, text) {
+  is_named_hole(hole) and is_latest_edit(text) and has_passed(text)
+}
+
+// The editor is shown the latest edit, or else the kept draft, or else the hole's file.
+claim before user.any_editor(shown, _, _) {
+  last markers.mark returned marked and shown == marked.text
+}
+
+claim before markers.mark(text, _) {
+  if user.any_editor called {
+    is_latest_edit(text)
+  } else {
+    last Hole.kept_draft(hole) returned draft
+      and is_named_hole(hole)
+      and text == (draft else hole.original)
+  }
+}
+
+// It's marked with its own faults, unless it's the hole's file.
+claim before markers.mark(text, faults) {
+  if user.any_editor called or Hole.kept_draft returned some(_) {
+    last logs.check(checked, rocks) returned found
+      and checked == text
+      and identical(found, faults)
+      and is_project_list(rocks)
+  } else {
+    faults.is_empty()
+  }
+}
+
+// The edit is kept as a draft before the geologist can quit, and before a save can fail.
+spec fn is_edit_kept() -> Bool {
+  last Hole.keep_draft(_, text) returned _ and is_latest_edit(text)
+}
+
+claim before Hole.keep_draft(hole, text) { is_named_hole(hole) and is_latest_edit(text) }
+claim before questions.wants_to_reopen() { is_edit_kept() }
+claim before Hole.save(_, _) { is_edit_kept() }
+
+// The draft is only removed once its text has been saved, or if it's what the hole began with.
+claim before Hole.remove_draft(hole) {
+  is_named_hole(hole)
+    and last Hole.keep_draft(_, text) returned _
+    and is_latest_edit(text)
+    and (text == hole.original or Hole.save(_, text) returned _)
+}
 
 claim never uses files except [
   files.read,
@@ -79,6 +125,21 @@ fn main() -> u8 {
 }
 
 fn run(path: Path, folder: Path, rocks_path: Path) -> u8 {
+  // Nothing that can fail comes between an edit and the attempt to keep it.
+  claim after user.any_editor returned :saved(_) { keep_draft called }
+
+  // The exit code is 0 only if the last edit has no errors, and was saved or changed nothing.
+  claim if succeeds {
+    last Hole.open returned hole
+      and last logs.check(text, _) returned faults
+      and is_latest_edit(text)
+      and if faults.is_empty() {
+        result == 0 and (text == hole.original or Hole.save(_, text) returned _)
+      } else {
+        result == 1 and Hole.save never called
+      }
+  }
+
   // Otherwise a mistyped folder would only be noticed once the log had been typed in.
   if not io.exists(folder) { fail io.error(folder, :missing) }
 
@@ -123,6 +184,8 @@ fn kept_draft(hole: Hole) -> Text? {
 
 // If the draft can't be written, this has the only copy of the text, and so it prints that.
 fn keep_draft(edit hole: Hole, text: Str) {
+  claim Hole.keep_draft(_, text) returned _ or io.write_stdout(text) called
+
   hole.keep_draft(text) catch e {
     io.write_stdout(text)
     reason = match e {
