@@ -56,10 +56,29 @@ fn are_linked(path: Path, draft_path: Path) -> Bool {
 fn as_text(bytes: [u8], path: Path) -> Text { bytes.utf8() else fail io.error(path, :not_utf8) }
 
 // A draft's first line, which says what version of the hole's file it was begun from.
-fn Hole.stamp(self) -> Text { stamp_prefix + codec.hex(sha256.sha256(@original)[..8]) }
+fn Hole.stamp(self) -> Text {
+  claim result.starts_with(stamp_prefix) and not result.has('\n') and result.trim() == result
+
+  stamp_prefix + codec.hex(sha256.sha256(@original)[..8])
+}
 
 // A draft whose stamp has been deleted by hand is taken to be up to date.
 pub fn Hole.kept_draft(self) -> Text? {
+  claim if succeeds { (result is none) == (@draft.bytes is none) }
+
+  // What an earlier run kept comes back exactly, unless it would replace a newer version.
+  claim every earlier: Hole {
+    every text: Text {
+      if @draft.bytes is some(kept) and kept == earlier.stamp() + "\n" + text {
+        if earlier.stamp() == @stamp() or text == @original {
+          succeeds and result == text
+        } else {
+          fails StaleDraft
+        }
+      }
+    }
+  }
+
   contents = as_text(try @draft.bytes, @draft_path)
   (first_line, some(text)) = contents.cut('\n') else return contents
 
