@@ -2,8 +2,8 @@
 import io
 import tasks
 import server/scenarios {
-  CommandResult, HostProcess, power_loss, read_file, run_command, start_command, wait_for,
-  write_file,
+  CommandResult, HostProcess, main_host, power_loss, read_file, run_command, start_command,
+  wait_for, write_file,
 }
 
 const first = "0 | 1.5 | sandstone | 10YR 5/3 | 0.25 | medium sand\n"
@@ -16,13 +16,18 @@ const question = "Reopen the draft with the errors marked? No quits and keeps it
 const kept = "Not saved. The draft is kept in dh1.draft.\n"
 
 // Plays the editor. On its nth run, it copies the text that it's given to shown-n, and saves what
-// typed-n holds, if there's such a file.
+// typed-n holds, if there's such a file. If APPEND is set, it just adds that as a line.
 fn editor(_name: Str) -> u8 {
   run_editor() catch e { io.report(1, "editor: {e}") }
 }
 
 fn run_editor() -> u8 {
   file: Path = "{Env.get("APP_FILE") else panic("no file to edit")}"
+  if Env.get("APPEND") is some(line) {
+    io.save(file, "{io.read_text(file)}{line}\n")
+    return 0
+  }
+
   run = io.list_names(".").count(name => name.starts_with("shown-")) + 1
   io.save("./shown-{run}", io.read(file))
   if io.exists("./typed-{run}") { io.save(file, io.read("./typed-{run}")) }
@@ -215,6 +220,79 @@ test "of two runs at once, neither loses its text" with scenarios {
       expect read_file("dh1") == text
         or draft_text() == text
         or [ann, bob].any(run => run.stdout() == text)
+    }
+  })
+}
+
+test "however two runs take turns at the disk, neither loses its line or saves an error"
+    with scenarios {
+  lines = [each("#Ann", "Ann?"), each("#Bob", "Bob?")]  // A comment, or a line with an error.
+  in_project([], () => {
+    simulate(only: [], () => {
+      runs = lines.map(line => start_command("APPEND={line} dh1", piped_input: []))
+      for run in runs { expect run.wait_for_exit(1h) is some(0..=2) }
+
+      saved = read_file("dh1") else panic("the hole is gone")
+      expect saved.starts_with(first) and not saved.contains("?")
+      for index, run in runs {
+        line = lines[index]
+        expect run.exit_code() != 0 or saved.contains(line)
+        expect saved.contains(line)
+          or (draft_text() else "").contains(line)
+          or run.stdout().contains(line)
+      }
+    })
+  })
+}
+
+test "whatever fails, a log with an error isn't saved and the earlier draft isn't lost"
+    with scenarios {
+  in_project([bad], () => {
+    expect run_command("dh1").exit_code == 1
+    simulate(() => { expect run_command("APPEND=#more dh1").exit_code != 0 })
+    power_loss()
+    expect read_file("dh1") == first
+    expect draft_text() == bad or draft_text() == bad + "#more\n"
+  })
+}
+
+type Action = add_comment | add_error | retype | change_elsewhere | delete_draft
+type Actions = List<Action> where it.size <= 8
+
+test "any series of runs agrees with a model of the two files" (actions: Actions) with scenarios {
+  in_project([], () => {
+    var saved: Text = first, draft: Text? = none, is_stale = false
+    for step, action in actions {
+      match action {
+        :change_elsewhere => {
+          saved = first + "#elsewhere{step}\n"
+          write_file("dh1", saved)
+          is_stale = draft is not none
+        }
+        :delete_draft => {
+          main_host().edit_disk(disk => { _ = disk.files.swap_remove("dh1.draft") })
+          (draft, is_stale) = (none, false)
+        }
+        :add_comment | :add_error | :retype => {
+          line = if action == :add_error { "error?" } else { "#{step}" }
+          text = (if action == :retype { good } else { draft else saved }) + "{line}\n"
+          for run in 1..=actions.size { write_file("typed-{run}", text) }
+          exit_code =
+            run_command(if action == :retype { "dh1" } else { "APPEND={line} dh1" }).exit_code
+          if is_stale {
+            expect exit_code == 2
+          } else if text.contains("?") {
+            expect exit_code == 1
+            draft = text
+          } else {
+            expect exit_code == 0
+            (saved, draft) = (text, none)
+          }
+        }
+      }
+
+      expect read_file("dh1") == saved
+      expect draft_text() == draft
     }
   })
 }
