@@ -26,6 +26,9 @@ pub type Hole {
   // No file operation accepts an invalid path, so nothing is ever written to one.
   claim if @draft_path.is_valid() { @draft_path != @path }
   claim if @file.bytes is some(bytes) { @original == bytes }
+  claim every method {
+    @path == old @path and @file == old @file and @original == old @original
+  }
 
 pub fn Hole.open(path: Path) -> Hole {
   claim if succeeds {
@@ -100,7 +103,6 @@ pub fn Hole.keep_draft(edit self, text: Str) {
   }
 
   claim if succeeds { Snapshot.replace_if_unchanged returned _ }
-  claim @path == old @path and @file == old @file and @original == old @original
   claim never uses files except [files.read, Snapshot.replace_if_unchanged]
 
   if are_linked(@path, @draft_path) { fail LinkedDraft {} }

@@ -87,6 +87,10 @@ claim before Hole.remove_draft(hole) {
     and (text == hole.original or Hole.save(_, text) returned _)
 }
 
+// Opening the hole again would take in what someone else has saved, and a save would then replace
+// it.
+claim before Hole.open(_) { Hole.open never called }
+
 claim never uses files except [
   files.read,
   user.any_editor,
