@@ -80,12 +80,7 @@ fn marker_above(line: Str, message: Str, written: Set<List<u8>>) -> Text {
 
   var marker = prefix + message.replace("\n", " ")
   if line.ends_with("\r") { marker.push('\r') }
-  while written.has(marker.trim_end()) {
-    invariant is_marker(marker, message, line)
-
-    marker = "!" + marker
-  }
-
+  while written.has(marker.trim_end()) { marker = "!" + marker }
   marker
 }
 
