@@ -204,6 +204,18 @@ test "a stamp still counts after an editor has put a byte-order mark or a space 
   })
 }
 
+test "a note above a draft's stamp doesn't let it replace a newer hole" with scenarios {
+  in_project([bad], () => {
+    expect run_command("dh1").exit_code == 1
+    draft = read_file("dh1.draft") else panic("no draft")
+    write_file("dh1.draft", "# ask Bob\n" + draft.replace("shael", "shale"))
+    write_file("dh1", "# Ann's\n")
+    exit_code = run_command("dh1").exit_code
+    expect read_file("dh1") == "# Ann's\n"
+    expect exit_code == 2
+  })
+}
+
 test "of two runs at once, neither loses its text" with scenarios {
   texts = [each(good, bad) + "# Ann\n", each(good, bad) + "# Bob\n"]
   in_project(texts, () => {
