@@ -69,6 +69,14 @@ fn Hole.stamp(self) -> Text {
 pub fn Hole.kept_draft(self) -> Text? {
   claim if succeeds { (result is none) == (@draft.bytes is none) }
 
+  // Whatever the draft's file holds, it's only resumed if its first line names the version that it
+  // would replace, or if it would change nothing.
+  claim if succeeds and result is some(text) and @draft.bytes is some(kept) {
+    (top, below) = kept.cut('\n')
+    below == text
+      and ((top.strip_prefix("\u{feff}") else top).trim() == @stamp() or text == @original)
+  }
+
   // What an earlier run kept comes back exactly, unless it would replace a newer version.
   claim every earlier: Hole {
     every text: Text {
