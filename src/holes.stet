@@ -12,6 +12,9 @@ const stamp_prefix = "# lithcheck draft of version "
 // The hole's file has changed since its draft was begun.
 pub data StaleDraft {}
 
+// The draft doesn't begin with a stamp, so there's no telling whose work it would replace.
+pub data UnstampedDraft {}
+
 // A link makes one file of the hole and its draft, so keeping a draft would save it unchecked.
 pub data LinkedDraft {}
 
@@ -59,13 +62,12 @@ fn are_linked(path: Path, draft_path: Path) -> Bool {
 fn as_text(bytes: [u8], path: Path) -> Text { bytes.utf8() else fail io.error(path, :not_utf8) }
 
 // A draft's first line, which says what version of the hole's file it was begun from.
-fn Hole.stamp(self) -> Text {
+pub fn Hole.stamp(self) -> Text {
   claim result.starts_with(stamp_prefix) and not result.has('\n') and result.trim() == result
 
   stamp_prefix + codec.hex(sha256.sha256(@original)[..8])
 }
 
-// A draft whose stamp has been deleted by hand is taken to be up to date.
 pub fn Hole.kept_draft(self) -> Text? {
   claim if succeeds { (result is none) == (@draft.bytes is none) }
 
@@ -91,11 +93,11 @@ pub fn Hole.kept_draft(self) -> Text? {
   }
 
   contents = as_text(try @draft.bytes, @draft_path)
-  (first_line, some(text)) = contents.cut('\n') else return contents
+  (first_line, some(text)) = contents.cut('\n') else fail UnstampedDraft {}
 
   // An editor that opens the draft directly may add a byte-order mark or change the line endings.
   stamp = first_line.trim_prefix("\u{feff}").trim()
-  if not stamp.starts_with(stamp_prefix) { return contents }
+  if not stamp.starts_with(stamp_prefix) { fail UnstampedDraft {} }
 
   // If the file already has the draft's text, the last run was cut off just after it saved.
   if stamp != @stamp() and text != @original { fail StaleDraft {} }

@@ -179,10 +179,17 @@ fn run(path: Path, folder: Path, rocks_path: Path) -> u8 {
 }
 
 fn kept_draft(hole: Hole) -> Text? {
-  hole.kept_draft() catch holes.StaleDraft(_) {
-    change = "{hole.path.display()} has changed since {hole.draft_path.display()} was begun"
-    remedy = "Delete the draft, or bring it up to date and delete its first line"
-    fail Stop { message: "{change}. {remedy}" }
+  hole.kept_draft() catch e {
+    name = hole.path.display()
+    draft = hole.draft_path.display()
+    problem = match e {
+      holes.StaleDraft(_) => "{name} has changed since {draft} was begun"
+      holes.UnstampedDraft(_) => "{draft} doesn't start with the version of {name} that it's for"
+      io.Error(failure) => fail failure
+    }
+
+    remedy = "Delete the draft, or bring it up to date and make this its first line"
+    fail Stop { message: "{problem}. {remedy}: {hole.stamp()}" }
   }
 }
 

@@ -14,6 +14,8 @@ const marked = first + "!! {fault}\n" + bad[first.size..]
 const report = "line 2: {fault}\n"
 const question = "Reopen the draft with the errors marked? No quits and keeps it. [Y/n]\n"
 const kept = "Not saved. The draft is kept in dh1.draft.\n"
+const remedy = "Delete the draft, or bring it up to date and make this its first line"
+const anns_stamp = "# lithcheck draft of version 5fbf973d4f535230"  // for "# Ann's\n"
 
 // Plays the editor. On its nth run, it copies the text that it's given to shown-n, and saves what
 // typed-n holds, if there's such a file. If APPEND is set, it just adds that as a line.
@@ -174,14 +176,13 @@ test "a change that's made during the edit isn't overwritten, then or by the nex
     expect process.wait_for_exit(1h) == 2
     expect process.stderr().ends_with("Your text is kept in dh1.draft\n")
 
-    expect run_command("dh1") == stopped(
-      "dh1 has changed since dh1.draft was begun. Delete the draft, or bring it up to date and delete its first line"
-    )
+    expect run_command("dh1")
+      == stopped("dh1 has changed since dh1.draft was begun. {remedy}: {anns_stamp}")
 
     expect read_file("dh1") == "# Ann's\n"
     expect draft_text() == good
 
-    write_file("dh1.draft", "# Ann's\n" + good)
+    write_file("dh1.draft", "{anns_stamp}\n# Ann's\n" + good)
     expect run_command("dh1").exit_code == 0
     expect read_file("dh1") == "# Ann's\n" + good
   })
@@ -213,6 +214,20 @@ test "a note above a draft's stamp doesn't let it replace a newer hole" with sce
     exit_code = run_command("dh1").exit_code
     expect read_file("dh1") == "# Ann's\n"
     expect exit_code == 2
+  })
+}
+
+test "a file with no stamp isn't taken for a draft, and is left as it is" with scenarios {
+  contents = each("", good, "\n{anns_stamp}\n{good}")
+  in_project([], () => {
+    write_file("dh1", "# Ann's\n")
+    write_file("dh1.draft", contents)
+    expect run_command("dh1") == stopped(
+      "dh1.draft doesn't start with the version of dh1 that it's for. {remedy}: {anns_stamp}"
+    )
+
+    expect read_file("dh1") == "# Ann's\n"
+    expect read_file("dh1.draft") == contents
   })
 }
 
