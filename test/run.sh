@@ -62,6 +62,11 @@ expect_exit 2 'ln -s e links/e.draft; cp bad' links/e < /dev/null
 cmp bad out
 [ ! -e links/e ]
 
+# A draft isn't written through a link to another hole.
+ln -s h links/g.draft
+expect_exit 2 'cp bad' links/g < /dev/null
+[ ! -e links/h ]
+
 # A hole may be a link to any other file.
 ln -s ../holes/dh3 links/f
 expect_exit 0 'cp good' links/./f
