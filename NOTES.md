@@ -24,7 +24,7 @@
 - A new hole starts as a heading, and its file is only made if that's changed. A log with no intervals has no errors, so it's saved.
 - Enter reopens the draft. Ctrl-C, Ctrl-D or the end of the input quits. With no terminal, answers are read as lines from standard input.
 - A draft's first line says which version of the hole it was begun from, and isn't shown in the editor. If the hole has changed since, or that line is missing, the program stops until the draft is deleted or given the first line that the message shows.
-- If a symbolic link makes the hole and its draft the same file, the program stops.
+- If the draft is a symbolic link, or the hole is a link to it, the program stops.
 - If the draft can't be written, or another run has changed it, the text is printed on standard output and nothing is saved.
 - If the editor exits with an error, the hole and the draft stay as they were. Anything that it saved is left, with its markers, in a temporary file that the message names.
 - A file that isn't UTF-8 isn't opened. A line with U+FFFD (which replaces other bytes that the editor saves) or a lone carriage return is an error, even in a comment. The one exception is a carriage return that ends the file.

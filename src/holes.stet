@@ -15,7 +15,8 @@ pub data StaleDraft {}
 // The draft doesn't begin with a stamp, so there's no telling whose work it would replace.
 pub data UnstampedDraft {}
 
-// A link makes one file of the hole and its draft, so keeping a draft would save it unchecked.
+// The draft is a link, or the hole is a link to it. Keeping a draft would then put unchecked text
+// in another file.
 pub data LinkedDraft {}
 
 // Each Snapshot is what this run last saw in that file, so that it can't overwrite anyone else.
@@ -41,7 +42,7 @@ pub fn Hole.open(path: Path) -> Hole {
   }
 
   draft_path = draft_path_of(path)
-  if are_linked(path, draft_path) { fail LinkedDraft {} }
+  if is_draft_linked(path, draft_path) { fail LinkedDraft {} }
 
   file = file_changes.snapshot(path)
   original = if file.bytes is some(bytes) { as_text(bytes, path) } else { new_log }
@@ -54,9 +55,11 @@ fn draft_path_of(path: Path) -> Path {
   "{path}.draft"
 }
 
-// Unlike `io.is_same_file`, this also sees a link to a file that hasn't been made yet.
-fn are_linked(path: Path, draft_path: Path) -> Bool {
-  io.is_within(file_details.resolve_link(path), file_details.resolve_link(draft_path))
+fn is_draft_linked(path: Path, draft_path: Path) -> Bool {
+  if file_details.metadata(draft_path, follow: false)?.kind == :link { return true }
+
+  // Unlike `io.is_same_file`, this also sees a link to a draft that hasn't been made yet.
+  io.is_within(file_details.resolve_link(path), draft_path)
 }
 
 fn as_text(bytes: [u8], path: Path) -> Text { bytes.utf8() else fail io.error(path, :not_utf8) }
@@ -109,13 +112,13 @@ pub fn Hole.keep_draft(edit self, text: Str) {
     seen == old @draft
       and path == old @draft_path
       and bytes == (old self).stamp() + "\n" + text
-      and are_linked(old @path, old @draft_path) returned false
+      and is_draft_linked(old @path, old @draft_path) returned false
   }
 
   claim if succeeds { Snapshot.replace_if_unchanged returned _ }
   claim never uses files except [files.read, Snapshot.replace_if_unchanged]
 
-  if are_linked(@path, @draft_path) { fail LinkedDraft {} }
+  if is_draft_linked(@path, @draft_path) { fail LinkedDraft {} }
 
   contents = "{@stamp()}\n{text}"
   @draft.replace_if_unchanged(@draft_path, contents)

@@ -108,7 +108,7 @@ data Options {
 Options is cli.Cli { hole as "HOLE", rocks as "--rocks FILE" }
 
 const default_rocks: Path = "rocks.txt"
-const linked_draft = "the hole and its draft are the same file. Remove the link between them"
+const linked_draft = "the draft is a link, or the hole is a link to it. Remove the link"
 
 // A reason to stop, other than errors in the log.
 type Stop { message: Text }

@@ -50,7 +50,7 @@ ln -s c.draft links/c
 ln -s d.draft links/d
 for hole in a b c d; do
   expect_exit 2 'cp bad' links/$hole < /dev/null
-  grep -qx 'lithcheck: the hole and its draft are the same file.*' err
+  grep -qx 'lithcheck: the draft is a link, or the hole is a link to it.*' err
 done
 cmp good links/a
 cmp good links/c
