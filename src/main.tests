@@ -102,6 +102,15 @@ test "the draft is reopened, with fresh markers, until it's right" with scenario
   })
 }
 
+test "a first line can be mended in an editor that always saves a byte-order mark" with scenarios {
+  wrong = first.replace("sandstone", "shael")
+  in_project(["\u{feff}{wrong}", "\u{feff}!! {fault}\n{first}"], () => {
+    expect run_command("dh1", input: "y\n").exit_code == 0
+    expect read_file("shown-2") == "\u{feff}!! {fault}\n{wrong}"
+    expect read_file("dh1") == "\u{feff}{first}"
+  })
+}
+
 test "quitting keeps the draft without its markers, and an unclear answer is asked again"
     with scenarios {
   in_project([bad], () => {
