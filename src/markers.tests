@@ -29,13 +29,39 @@ table Piece | text: Str {
   bom       | "\u{feff}"
 }
 
-test "any draft comes back exactly" (pieces: List<(Piece, Bool)>, message: Text?) {
-  text = pieces.map(((piece, _)) => piece.text).join("")
+fn faults_at(pieces: [(Piece, Bool)], message: Str) -> Map<Int, Text> {
   var faults = Map<Int, Text>()
   for index, (_, is_faulty) in pieces {
-    if is_faulty { faults[index + 1] = message else "x" }
+    if is_faulty { faults[index + 1] = message }
   }
 
+  faults
+}
+
+// What an editor may do to a whole file as it saves it, with no edit by the geologist.
+type Habit = add_bom | drop_bom | end_with_crlf | end_with_lf
+
+fn resaved(text: Str, habit: Habit) -> Text {
+  match habit {
+    :add_bom => "\u{feff}" + text.trim_prefix("\u{feff}")
+    :drop_bom => text.trim_prefix("\u{feff}")
+    :end_with_crlf => text.replace("\r\n", "\n").replace("\n", "\r\n")
+    :end_with_lf => text.replace("\r\n", "\n")
+  }
+}
+
+test "markers make no difference to what an editor's habits do to a draft" (
+  pieces: List<(Piece, Bool)>,
+  habit: Habit,
+) {
+  text = pieces.map(((piece, _)) => piece.text).join("")
+  marked = mark(text, faults_at(pieces, "x"))
+  expect marked.unmark(resaved(marked.text, habit)) == resaved(text, habit)
+}
+
+test "any draft comes back exactly" (pieces: List<(Piece, Bool)>, message: Text?) {
+  text = pieces.map(((piece, _)) => piece.text).join("")
+  faults = faults_at(pieces, message else "x")
   marked = mark(text, faults)
   expect marked.unmark(marked.text) == text
 
