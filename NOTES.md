@@ -20,7 +20,7 @@
 - Numbers are digits with an optional point. There's no sign, exponent, unit or decimal comma.
 - The list of rocks may have blank lines and # comments. It's read again after each edit, and the program stops if it's missing or empty.
 - A hole's own file opens without markers, and a resumed draft opens with them. A draft is kept without them.
-- Only the markers that this round put in are taken out. One that was edited (even by a byte-order mark that the editor put before it), or a line of your own that starts with `!! `, stays and is an error.
+- Only the markers that this round put in are taken out. One that was edited, or a line of your own that starts with `!! `, stays and is an error.
 - A new hole starts as a heading, and its file is only made if that's changed. A log with no intervals has no errors, so it's saved.
 - Enter reopens the draft. Ctrl-C, Ctrl-D or the end of the input quits. With no terminal, answers are read as lines from standard input.
 - A draft's first line says which version of the hole it was begun from, and isn't shown in the editor. If the hole has changed since, or that line is missing, the program stops until the draft is deleted or given the first line that the message shows.

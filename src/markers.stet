@@ -5,8 +5,33 @@
 part proofs/markers
 
 pub const prefix = "!! "
+const bom = "\u{feff}"
 
 pub type Marked { pub readonly text: Text, markers: Set<List<u8>> }
+
+// The byte-order marks that `text` starts with. They belong to the file and not to its first line,
+// since an editor may add or drop one unseen.
+spec fn head_of(text: [u8]) -> [u8] {
+  claim text.starts_with(result) and not text[result.size..].starts_with(bom)
+
+  if text.strip_prefix(bom) is some(rest) { bom + head_of(rest) } else { [] }
+}
+
+spec fn lines_of(text: [u8]) -> [[u8]] { text[head_of(text).size..].parts('\n') }
+
+fn cut_head(text: Str) -> (Str, Str) {
+  claim result.0 == head_of(text) and result.1 == text.bytes[result.0.size..]
+
+  var body = text
+  while body.strip_prefix(bom) is some(rest) {
+    invariant text.ends_with(body)
+    invariant head_of(text) == text.bytes[..text.size - body.size] + head_of(body)
+
+    body = rest
+  }
+
+  (text[..text.size - body.size], body)
+}
 
 // Whether `marker` is two or more !s, a space and the message on one line, and ends as `line` does.
 spec fn is_marker(marker: [u8], message: [u8], line: [u8]) -> Bool {
@@ -36,15 +61,17 @@ spec fn has_line(lines: [[u8]], trimmed: [u8]) -> Bool {
 // `faults` has a message for each faulty line, by its number from 1.
 pub fn mark(text: Str, faults: Map<Int, Text>) -> Marked {
   claim result.unmark(result.text) == text
-  claim is_marking(result.text.parts('\n'), text.parts('\n'), faults)
+  claim head_of(result.text) == head_of(text)
+  claim is_marking(lines_of(result.text), lines_of(text), faults)
 
   // So whatever is typed in the editor, `unmark` takes out just the lines that this call added.
   claim every line: List<u8> {
     result.markers.has(line)
-      == (has_line(result.text.parts('\n'), line) and not has_line(text.parts('\n'), line))
+      == (has_line(lines_of(result.text), line) and not has_line(lines_of(text), line))
   }
 
-  lines = text.split('\n').list()
+  (head, body) = cut_head(text)
+  lines = body.split('\n').list()
   written = Set.of(lines.map(line => copy line.trim_end().bytes))
   var marked = List<Text>(), markers = Set<List<u8>>()
   for index, line in lines {
@@ -54,6 +81,11 @@ pub fn mark(text: Str, faults: Map<Int, Text>) -> Marked {
     invariant every each in marked { written.has(each.trim_end()) or markers.has(each.trim_end()) }
     invariant is_marking(marked, lines[..index], faults)
     invariant every marker in markers { has_line(marked, marker) }
+    invariant if index > 0 {
+      marked.size > 0 and not marked[0].starts_with(bom)
+    } else {
+      marked.is_empty()
+    }
 
     if faults.get(index + 1) is some(message) {
       marker = marker_above(line, message, written)
@@ -66,11 +98,12 @@ pub fn mark(text: Str, faults: Map<Int, Text>) -> Marked {
 
   proof join_then_split(marked)
   prove marked.join("\n").parts('\n') == marked
-  proof parts_rejoin(text, lines, "\n")
-  prove lines.join("\n") == text
+  proof parts_rejoin(body, lines, "\n")
+  prove lines.join("\n") == body
   proof only_written_lines_remain(marked, written, markers)
   prove without(marked, markers) == lines
-  Marked { text: marked.join("\n"), markers }
+  proof head_is_kept(text, marked.join("\n"))
+  Marked { text: head + marked.join("\n"), markers }
 }
 
 // Returns a line that ends as `line` does, and that's unlike all the lines that were written.
@@ -84,11 +117,13 @@ fn marker_above(line: Str, message: Str, written: Set<List<u8>>) -> Text {
   marker
 }
 
-// Takes this draft's markers out of an edited copy, even if the editor changed its line endings.
+// Takes this draft's markers out of an edited copy, even if the editor changed its line endings or
+// its byte-order mark.
 pub fn Marked.unmark(self, edited: Str) -> Text {
-  claim result == without(edited.parts('\n'), @markers).join("\n")
+  claim result == head_of(edited) + without(lines_of(edited), @markers).join("\n")
 
-  lines = edited.split('\n').list()
+  (head, body) = cut_head(edited)
+  lines = body.split('\n').list()
   var kept = List<Str>()
   for index, line in lines {
     invariant kept == without(lines[..index], @markers)
@@ -96,7 +131,7 @@ pub fn Marked.unmark(self, edited: Str) -> Text {
     if not @markers.has(line.trim_end()) { kept.push(line) }
   }
 
-  kept.join("\n")
+  head + kept.join("\n")
 }
 
 spec fn without(lines: [[u8]], markers: Set<List<u8>>) -> [[u8]] {

@@ -6,6 +6,14 @@ test "a marker goes above each faulty line, and ends as that line does" {
   expect marking("a\n", []).text == "a\n"
 }
 
+test "a byte-order mark stays at the start of the file" {
+  expect marking("\u{feff}a", [(1, "x")]).text == "\u{feff}!! x\na"
+
+  // The editor drops one of two, and so brings the second to the start.
+  marked = marking("\u{feff}\u{feff}!! x\na", [(2, "x")])
+  expect marked.unmark(marked.text.trim_prefix("\u{feff}")) == "\u{feff}!! x\na"
+}
+
 test "a line that reads like a marker is kept" {
   marked = marking("!! x\n!!! x\n", [(1, "x")])
   expect marked.text == "!!!! x\n!! x\n!!! x\n"

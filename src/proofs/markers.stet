@@ -21,3 +21,11 @@ proof fn only_written_lines_remain(lines: [[u8]], written: Set<List<u8>>, marker
     only_written_lines_remain(lines[..lines.size - 1], written, markers)
   }
 }
+
+proof fn head_is_kept(text: [u8], body: [u8]) {
+  require not body.starts_with(bom)
+  decreases text.size
+  claim head_of(head_of(text) + body) == head_of(text)
+
+  if text.strip_prefix(bom) is some(rest) { head_is_kept(rest, body) }
+}
