@@ -72,6 +72,15 @@ ln -s ../holes/dh3 links/f
 expect_exit 0 'cp good' links/./f
 cmp good holes/dh3
 
+# A new hole gets the permissions of any new file, and an old one keeps its own.
+mkdir modes
+(umask 002; expect_exit 0 'cp good' modes/shared)
+(umask 077; expect_exit 0 'cp good' modes/private)
+(umask 077; echo '# old' > modes/old; umask 002; expect_exit 0 'cp good' modes/old)
+ls -l modes/shared | grep -q '^-rw-rw-r--'
+ls -l modes/private | grep -q '^-rw-------'
+ls -l modes/old | grep -q '^-rw-------'
+
 # The hole needn't be in the working folder.
 mkdir elsewhere
 cd elsewhere
