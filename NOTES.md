@@ -22,6 +22,7 @@
 - A hole's own file opens without markers, and a resumed draft opens with them. A draft is kept without them.
 - Only the markers that this round put in are taken out. One that was edited, or a line of your own that starts with `!! `, stays and is an error.
 - A new hole starts as a heading, and its file is only made if that's changed. A log with no intervals has no errors, so it's saved.
+- A new hole's permissions follow the umask. A draft is private to whoever began it.
 - Enter reopens the draft. Ctrl-C, Ctrl-D or the end of the input quits. With no terminal, answers are read as lines from standard input.
 - A draft's first line says which version of the hole it was begun from, and isn't shown in the editor. If the hole has changed since, or that line is missing, the program stops until the draft is deleted or given the first line that the message shows.
 - If the draft is a symbolic link, or the hole is a link to it, the program stops.

@@ -121,7 +121,7 @@ pub fn Hole.keep_draft(edit self, text: Str) {
   if is_draft_linked(@path, @draft_path) { fail LinkedDraft {} }
 
   contents = "{@stamp()}\n{text}"
-  @draft.replace_if_unchanged(@draft_path, contents)
+  @draft.replace_if_unchanged(@draft_path, contents, mode: 0o600)
   @draft = Snapshot { bytes: contents.bytes }
 }
 
@@ -141,5 +141,6 @@ pub fn Hole.save(self, text: Str) {
   claim if succeeds { Snapshot.replace_if_unchanged returned _ }
   claim never uses files except [Snapshot.replace_if_unchanged]
 
-  @file.replace_if_unchanged(@path, text)
+  // Without a mode, a new hole would be private whatever the umask. An old one keeps its own.
+  @file.replace_if_unchanged(@path, text, mode: 0o666)
 }

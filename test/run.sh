@@ -81,6 +81,10 @@ ls -l modes/shared | grep -q '^-rw-rw-r--'
 ls -l modes/private | grep -q '^-rw-------'
 ls -l modes/old | grep -q '^-rw-------'
 
+# A draft doesn't show a private hole to others.
+(umask 002; expect_exit 1 'cp bad' modes/old < /dev/null)
+ls -l modes/old.draft | grep -q '^-rw-------'
+
 # The hole needn't be in the working folder.
 mkdir elsewhere
 cd elsewhere
