@@ -374,6 +374,7 @@ test "the editor isn't opened without rock names or a readable hole" with scenar
     expect run_command("dh1 --rocks empty") == stopped("empty has no rock names")
     expect run_command("latin1") == stopped("latin1: it isn't UTF-8 text")
     expect run_command("hoels/dh1") == stopped("hoels: no such file or folder")
+    expect run_command("hoels/") == stopped("hoels/: it's a folder")
     expect read_file("shown-1") is none
   })
 }

@@ -85,6 +85,10 @@ ls -l modes/old | grep -q '^-rw-------'
 (umask 002; expect_exit 1 'cp bad' modes/old < /dev/null)
 ls -l modes/old.draft | grep -q '^-rw-------'
 
+# A pipe can't be read again after the edit, so it's refused as the list before the editor opens.
+cat rocks.txt | expect_exit 2 'touch opened; cp good' piped --rocks /dev/stdin
+[ ! -e opened ] || { echo 'the editor was opened'; exit 1; }
+
 # The hole needn't be in the working folder.
 mkdir elsewhere
 cd elsewhere
