@@ -18,7 +18,7 @@
 ## Other rules that a user would notice
 - Rock names and grain classes are compared without regard to case or spacing. A color's letters have to be capitals.
 - Numbers are digits with an optional point. There's no sign, exponent, unit or decimal comma.
-- The list of rocks may have blank lines and # comments. It's read again after each edit, and the program stops if it's missing or empty.
+- The list of rocks may have blank lines and # comments. It's read again after each edit, so it can't be a pipe, and the program stops if it's missing or empty.
 - A hole's own file opens without markers, and a resumed draft opens with them. A draft is kept without them.
 - Only the markers that this round put in are taken out. One that was edited, or a line of your own that starts with `!! `, stays and is an error.
 - A new hole starts as a heading, and its file is only made if that's changed. A log with no intervals has no errors, so it's saved.

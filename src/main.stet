@@ -145,7 +145,8 @@ fn run(path: Path, folder: Path, rocks_path: Path) -> u8 {
   }
 
   // Otherwise a mistyped folder would only be noticed once the log had been typed in.
-  if not io.exists(folder) { fail io.error(folder, :missing) }
+  if io.stat(folder) is none { fail io.error(folder, :missing) }
+  if path.text().ends_with("/") { fail io.error(path, :is_folder) }
 
   rocks = read_rocks(rocks_path)
   var hole = Hole.open(path)
@@ -224,7 +225,11 @@ fn finish(hole: Hole, text: Str) {
 }
 
 fn read_rocks(path: Path) -> RockList {
-  text = io.read_text(path) catch e {
+  text = {
+    // The list is read again after each edit, and a pipe would then be empty or wait forever.
+    if io.stat(path) is some(stat) and stat.kind != :file { fail io.error(path, :not_file) }
+    io.read_text(path)
+  } catch e {
     fail Stop { message: "can't read the project's rock names: {e.unquoted()}" }
   }
 
