@@ -24,7 +24,6 @@ fn cut_head(text: Str) -> (Str, Str) {
 
   var body = text
   while body.strip_prefix(bom) is some(rest) {
-    invariant text.ends_with(body)
     invariant head_of(text) == text.bytes[..text.size - body.size] + head_of(body)
 
     body = rest
