@@ -5,6 +5,9 @@
 - **Which Wentworth classes?** Silt is divided into four, as sand is into five, and plain "silt" is accepted for any of the four, since Wentworth's own scale doesn't divide it. Pebbles aren't divided.
 - **Must the first interval start at 0?** Here it needn't, since logging often starts below the casing.
 - **What of lost core, or a rock with no grains?** The spec gives every line a color and a size and allows no gap, so nothing is exempt.
+- **Should emptying the file empty the hole?** Here it does, with no question and no backup, since an empty log has no errors. In git, emptying the file is how you cancel. The program could ask first.
+- **Should an edit be resumed after the terminal closes?** If the program is killed while the editor is open, what was saved in that round stays only in the temporary folder, which a restart may clear, and the next run doesn't mention it. The editor's copy could be kept beside the hole and offered again.
+- **Should colleagues share a draft?** Here it's private, so one person's draft stops everyone else from opening that hole. It could take the hole's permissions.
 
 ## Rules that must always hold
 1. The hole's file is never saved while any line has an error.
