@@ -14,6 +14,7 @@ const marked = first + "!! {fault}\n" + bad[first.size..]
 const report = "line 2: {fault}\n"
 const question = "Reopen the draft with the errors marked? No quits and keeps it. [Y/n]\n"
 const kept = "Not saved. The draft is kept in dh1.draft.\n"
+const canceled = "The text was empty, so nothing was changed.\n"
 const remedy = "Delete the draft, or bring it up to date and make this its first line"
 const anns_stamp = "# lithcheck draft of version 5fbf973d4f535230"  // for "# Ann's\n"
 
@@ -121,6 +122,41 @@ test "quitting keeps the draft without its markers, and an unclear answer is ask
 
     expect read_file("dh1") == first
     expect draft_text() == bad
+  })
+}
+
+test "deleting all of a resumed draft but its marker changes neither file" with scenarios {
+  in_project([bad, "!! {fault}\n"], () => {
+    write_file("dh1", good)
+    expect run_command("dh1").exit_code == 1
+    draft = read_file("dh1.draft")
+
+    ended = run_command("dh1")
+    expect read_file("dh1") == good
+    expect read_file("dh1.draft") == draft
+    expect ended
+      == CommandResult { exit_code: 1, stderr: "Resuming the draft in dh1.draft.\n" + canceled }
+
+    expect run_command("dh1").exit_code == 1
+    expect read_file("shown-3") == marked
+  })
+}
+
+test "a blank edit doesn't make a new hole" with scenarios {
+  in_project(["\n\n"], () => {
+    expect run_command("dh2") == CommandResult { exit_code: 1, stderr: canceled }
+    expect read_file("dh2") is none and read_file("dh2.draft") is none
+  })
+}
+
+test "an empty hole can be left empty, and a comment empties a full one" with scenarios {
+  in_project(["# abandoned\n"], () => {
+    write_file("dh1", good)
+    expect run_command("dh1") == CommandResult { stdout: "No errors. Saved dh1.\n" }
+    expect read_file("dh1") == "# abandoned\n"
+
+    write_file("dh2", "")
+    expect run_command("dh2") == CommandResult { stdout: "No errors, and no changes to dh2.\n" }
   })
 }
 
