@@ -64,6 +64,8 @@ fn is_draft_linked(path: Path, draft_path: Path) -> Bool {
 
 fn as_text(bytes: [u8], path: Path) -> Text { bytes.utf8() else fail io.error(path, :not_utf8) }
 
+pub fn Hole.is_new(self) -> Bool { @file.bytes is none }
+
 // A draft's first line, which says what version of the hole's file it was begun from.
 pub fn Hole.stamp(self) -> Text {
   claim result.starts_with(stamp_prefix) and not result.has('\n') and result.trim() == result

@@ -87,6 +87,21 @@ claim before Hole.remove_draft(hole) {
     and (text == hole.original or Hole.save(_, text) returned _)
 }
 
+// A blank edit never replaces a hole or a draft that has text.
+claim before Hole.save(hole, text) {
+  if text.is_blank() { hole.is_new() or hole.original.is_blank() }
+}
+
+claim before Hole.keep_draft(_, text) {
+  if text.is_blank() {
+    if Hole.keep_draft called {
+      last Hole.keep_draft(_, earlier) returned _ and earlier.is_blank()
+    } else {
+      last Hole.kept_draft returned draft and (draft else "").is_blank()
+    }
+  }
+}
+
 // Opening the hole again would take in what someone else has saved, and a save would then replace
 // it.
 claim before Hole.open(_) { Hole.open never called }
