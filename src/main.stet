@@ -93,12 +93,14 @@ claim before Hole.save(hole, text) {
 }
 
 claim before Hole.keep_draft(_, text) {
-  if text.is_blank() {
-    if Hole.keep_draft called {
-      last Hole.keep_draft(_, earlier) returned _ and earlier.is_blank()
-    } else {
-      last Hole.kept_draft returned draft and (draft else "").is_blank()
-    }
+  if text.is_blank() { is_draft_blank() }
+}
+
+spec fn is_draft_blank() -> Bool {
+  if Hole.keep_draft called {
+    last Hole.keep_draft(_, earlier) returned _ and earlier.is_blank()
+  } else {
+    last Hole.kept_draft returned draft and (draft else "").is_blank()
   }
 }
 
@@ -144,20 +146,31 @@ fn main() -> u8 {
 }
 
 fn run(path: Path, folder: Path, rocks_path: Path) -> u8 {
-  // Nothing that can fail comes between an edit and the attempt to keep it.
-  claim after user.any_editor returned :saved(_) { keep_draft called }
+  // Nothing that can fail comes between an edit and the attempt to keep it, unless it cancels.
+  claim after user.any_editor returned :saved(_) { keep_draft called or cancels returned true }
 
   // The exit code is 0 only if the last edit has no errors, and was saved or changed nothing.
   claim if succeeds {
-    last Hole.open returned hole
-      and last logs.check(text, _) returned faults
-      and is_latest_edit(text)
-      and if faults.is_empty() {
-        result == 0 and (text == hole.original or Hole.save(_, text) returned _)
-      } else {
-        result == 1 and Hole.save never called
-      }
+    if cancels returned true {
+      result == 1 and Hole.save never called and Hole.remove_draft never called
+    } else {
+      last Hole.open returned hole
+        and last logs.check(text, _) returned faults
+        and is_latest_edit(text)
+        and if faults.is_empty() {
+          result == 0 and (text == hole.original or Hole.save(_, text) returned _)
+        } else {
+          result == 1 and Hole.save never called
+        }
+    }
   }
+
+  // Only a blank edit cancels.
+  claim every cancels(_, _, edited) returned is_canceled {
+    if is_canceled { edited.is_blank() }
+  }
+
+  claim before cancels(_, _, edited) { is_latest_edit(edited) }
 
   // Otherwise a mistyped folder would only be noticed once the log had been typed in.
   if io.stat(folder) is none { fail io.error(folder, :missing) }
@@ -173,10 +186,17 @@ fn run(path: Path, folder: Path, rocks_path: Path) -> u8 {
   }
 
   loop {
+    invariant if text.is_blank() { is_draft_blank() }
+
     marked = markers.mark(text, faults)
-    text = marked.unmark(open_in_editor(marked.text))
+    edited = marked.unmark(open_in_editor(marked.text))
+    if cancels(hole, text, edited) {
+      io.print_error("The text was empty, so nothing was changed.")
+      return 1
+    }
 
     // This comes first, so that the work survives whatever ends the program from here on.
+    text = edited
     keep_draft(edit hole, text)
 
     // The list is read again, since the cure for an unknown rock may be to add it there.
@@ -192,6 +212,12 @@ fn run(path: Path, folder: Path, rocks_path: Path) -> u8 {
       return 1
     }
   }
+}
+
+// The hole is looked at too, since the text that was opened may be a blank draft of a full hole.
+fn cancels(hole: Hole, opened: Str, edited: Str) -> Bool {
+  has_text = not hole.is_new() and not hole.original.is_blank()
+  edited.is_blank() and (has_text or not opened.is_blank())
 }
 
 fn kept_draft(hole: Hole) -> Text? {

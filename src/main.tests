@@ -157,6 +157,34 @@ test "an empty hole can be left empty, and a comment empties a full one" with sc
 
     write_file("dh2", "")
     expect run_command("dh2") == CommandResult { stdout: "No errors, and no changes to dh2.\n" }
+
+    write_file("typed-3", "\n")
+    expect run_command("dh2") == CommandResult { stdout: "No errors. Saved dh2.\n" }
+  })
+}
+
+test "white space and byte-order marks cancel a later round too, and the earlier one is kept"
+    with scenarios {
+  blank = each("", " \t\r\n", "\u{feff}", "\u{feff}!! {fault}\r\n\u{a0}\r\r")
+  original = each(first, "")
+  in_project([bad, blank], () => {
+    write_file("dh1", original)
+    expect run_command("dh1", input: "y\ny\n")
+      == CommandResult { exit_code: 1, stderr: report + question + canceled }
+
+    expect read_file("dh1") == original
+    expect draft_text() == bad
+  })
+}
+
+test "a draft that's already blank doesn't empty its hole" with scenarios {
+  in_project([], () => {
+    write_file("dh1", "# Ann's\n")
+    write_file("dh1.draft", "{anns_stamp}\n")
+    expect run_command("dh1")
+      == CommandResult { exit_code: 1, stderr: "Resuming the draft in dh1.draft.\n" + canceled }
+
+    expect read_file("dh1") == "# Ann's\n"
   })
 }
 
@@ -328,7 +356,7 @@ test "whatever fails, a log with an error isn't saved and the earlier draft isn'
   })
 }
 
-type Action = add_comment | add_error | retype | change_elsewhere | delete_draft
+type Action = add_comment | add_error | retype | erase | change_elsewhere | delete_draft
 type Actions = List<Action> where it.size <= 8
 
 test "any series of runs agrees with a model of the two files" (actions: Actions) with scenarios {
@@ -344,6 +372,10 @@ test "any series of runs agrees with a model of the two files" (actions: Actions
         :delete_draft => {
           main_host().edit_disk(disk => { _ = disk.files.swap_remove("dh1.draft") })
           (draft, is_stale) = (none, false)
+        }
+        :erase => {
+          for run in 1..=actions.size { write_file("typed-{run}", "") }
+          expect run_command("dh1").exit_code == if is_stale { 2 } else { 1 }
         }
         :add_comment | :add_error | :retype => {
           line = if action == :add_error { "error?" } else { "#{step}" }
