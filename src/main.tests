@@ -19,7 +19,8 @@ const remedy = "Delete the draft, or bring it up to date and make this its first
 const anns_stamp = "# lithcheck draft of version 5fbf973d4f535230"  // for "# Ann's\n"
 
 // Plays the editor. On its nth run, it copies the text that it's given to shown-n, and saves what
-// typed-n holds, if there's such a file. If APPEND is set, it just adds that as a line.
+// typed-n holds, if there's such a file. If APPEND is set, it just adds that as a line. If FIND is
+// set, it replaces that by REPLACE throughout.
 fn editor(_name: Str) -> u8 {
   run_editor() catch e { io.report(1, "editor: {e}") }
 }
@@ -28,6 +29,11 @@ fn run_editor() -> u8 {
   file: Path = "{Env.get("APP_FILE") else panic("no file to edit")}"
   if Env.get("APPEND") is some(line) {
     io.save(file, "{io.read_text(file)}{line}\n")
+    return 0
+  }
+
+  if Env.get("FIND") is some(found) {
+    io.save(file, io.read_text(file).replace(found, Env.get("REPLACE") else ""))
     return 0
   }
 
@@ -100,6 +106,20 @@ test "the draft is reopened, with fresh markers, until it's right" with scenario
     expect read_file("shown-3") == first + "!! {gap}\n" + shifted
     expect read_file("dh1") == good
     expect read_file("dh1.draft") is none
+  })
+}
+
+test "search and replace mends a misspelled rock, and leaves no marker behind" with scenarios {
+  in_project([bad], () => {
+    expect run_command("dh2")
+      == CommandResult { exit_code: 1, stderr: report + question + kept.replace("dh1", "dh2") }
+
+    expect run_command("FIND=shael REPLACE=shale dh2") == CommandResult {
+      stdout: "No errors. Saved dh2.\n",
+      stderr: "Resuming the draft in dh2.draft.\n",
+    }
+
+    expect read_file("dh2") == good
   })
 }
 
