@@ -123,6 +123,39 @@ test "search and replace mends a misspelled rock, and leaves no marker behind" w
   })
 }
 
+// One of each kind of error that an interval can have. `wrong` occurs nowhere else in the log.
+table Slip     | column: Size | wrong: Str {
+  gap          | 0            | "1.77"
+  overlap      | 0            | "1.33"
+  top          | 0            | "l.5"
+  base         | 1            | "4m"
+  thickness    | 1            | "0.77"
+  rock         | 2            | "shael"
+  color_shape  | 3            | "grey"
+  color_step   | 3            | "6YR 5/3"
+  color_hue    | 3            | "5XY 5/3"
+  color_value  | 3            | "N 11/"
+  color_chroma | 3            | "5Y 5/9"
+  color_tint   | 3            | "N 4/2"
+  size         | 4            | "0,002"
+  zero_size    | 4            | "0.000"
+  other_size   | 4            | "77"
+  class        | 5            | "caly"
+}
+
+test "whichever field is wrong, replacing its text throughout leaves only what I wrote"
+    with scenarios {
+  slip = each(Slip.all)
+  var fields: List<Text> = ["1.5", "4", "shale", "N 4/", "0.002", "clay"]
+  right = replace(edit fields[slip.column], slip.wrong)
+  in_project([first + fields.join(" | ") + "\n"], () => {
+    expect run_command("dh1").exit_code == 1
+    ended = run_command("FIND='{slip.wrong}' REPLACE='{right}' dh1")
+    expect read_file("dh1") == good
+    expect ended.exit_code == 0
+  })
+}
+
 test "a first line can be mended in an editor that always saves a byte-order mark" with scenarios {
   wrong = first.replace("sandstone", "shael")
   in_project(["\u{feff}{wrong}", "\u{feff}!! {fault}\n{first}"], () => {
