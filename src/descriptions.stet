@@ -1,6 +1,7 @@
 // One line of a hole's log, and the rules that it has to meet by itself.
 import unicode
 import ./colors
+import ./faults { Fault }
 import ./grains
 import ./markers
 import ./names { RockList }
@@ -95,41 +96,63 @@ pub spec fn is_valid(description: Description, rocks: RockList) -> Bool {
 }
 
 // Says all that's wrong with the description, in the order of its fields.
-pub fn Description.errors(self, rocks: RockList) -> List<Text> {
+pub fn Description.errors(self, rocks: RockList) -> List<Fault> {
   claim result.is_empty() == is_valid(self, rocks)
 
   var errors = @depth_errors()
-  if not rocks.has(@rock) { errors.push("rock \"{@rock}\" isn't on the project's list") }
-  _ = colors.parse(@color) catch e { errors.push("color \"{@color}\" {e.reason}") }
+  if not rocks.has(@rock) {
+    errors.push(field_error("rock", @rock, "isn't on the project's list"))
+  }
+
+  _ = colors.parse(@color) catch e { errors.push(field_error("color", @color, e.reason)) }
   if @grain_error() is some(error) { errors.push(error) }
   errors
 }
 
-fn Description.depth_errors(self) -> List<Text> {
+fn field_error(field: Str, written: Str, reason: Str) -> Fault {
+  Fault { message: "{field} \"{written}\" {reason}", marker: "the {field} {reason}" }
+}
+
+fn Description.depth_errors(self) -> List<Fault> {
   claim result.is_empty() == goes_down(self)
 
   top = Number.parse(@top)
   base = Number.parse(@base)
-  var errors = List<Text>()
-  if top is none { errors.push("top \"{@top}\" should be a depth such as 12.5") }
+  var errors = List<Fault>()
+  if top is none {
+    errors.push(field_error("top", @top, "should be a depth such as 12.5"))
+  }
+
   if base is none {
-    errors.push("base \"{@base}\" should be a depth such as 12.5")
+    errors.push(field_error("base", @base, "should be a depth such as 12.5"))
   }
 
   if top is some(upper) and base is some(lower) and upper.compare(lower) != :less {
-    errors.push("base {@base} should be deeper than top {@top}")
+    errors.push(Fault {
+      message: "base {@base} should be deeper than top {@top}",
+      marker: "the base should be deeper than the top",
+    })
   }
 
   errors
 }
 
-fn Description.grain_error(self) -> Text? {
+fn Description.grain_error(self) -> Fault? {
   claim (result is none) == has_right_class(self)
 
-  size = Number.parse(@size) else return "size \"{@size}\" should be a number such as 0.25"
-  if size.is_zero() { return "size {@size} should be above zero" }
+  size =
+    Number.parse(@size) else return field_error("size", @size, "should be a number such as 0.25")
+  if size.is_zero() {
+    return Fault {
+      message: "size {@size} should be above zero",
+      marker: "the size should be above zero",
+    }
+  }
 
   class = grains.classify(size)
   if class.is_named(names.key(@class)) { return none }
-  "{@size} mm is {class.label}, not \"{@class}\""
+  Fault {
+    message: "{@size} mm is {class.label}, not \"{@class}\"",
+    marker: "this size is {class.label}",
+  }
 }

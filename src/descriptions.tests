@@ -1,7 +1,8 @@
 fn errors_in(line: Str) -> List<Text> {
   match read_line(line) {
     :note => []
-    :interval(description) => description.errors(RockList.parse("sandstone\nsiltstone"))
+    :interval(description) =>
+      description.errors(RockList.parse("sandstone\nsiltstone")).map(error => error.message)
     :unreadable(reason) => [reason]
   }
 }

@@ -1,10 +1,8 @@
 // A hole's whole log: each line by itself, and each interval against the one above.
 import ./descriptions { Description, Line }
+import ./faults { Fault, Faults }
 import ./names { RockList }
 import ./numbers { Number }
-
-// What's wrong with each faulty line, in order, by its line number from 1.
-pub type Faults = Map<Int, Text>
 
 pub fn read_lines(text: Str) -> List<Line> {
   claim result.size == text.parts('\n').size
@@ -65,7 +63,7 @@ pub fn check(text: Str, rocks: RockList) -> Faults {
   }
 
   lines = read_lines(text)
-  var faults = Map<Int, Text>()
+  var faults = Map<Int, Fault>()
   var above: Description? = none
   for index, line in lines {
     invariant faults.is_empty() == is_valid(lines[..index], rocks)
@@ -78,7 +76,7 @@ pub fn check(text: Str, rocks: RockList) -> Faults {
     match line {
       :note => {}
       :unreadable(reason) => {
-        faults[index + 1] = reason
+        faults[index + 1] = Fault { message: reason, marker: reason }
         above = none  // The line may be an interval, so a gap below it would be a guess.
       }
       :interval(description) => {
@@ -87,7 +85,7 @@ pub fn check(text: Str, rocks: RockList) -> Faults {
           errors.insert(0, error)
         }
 
-        if not errors.is_empty() { faults[index + 1] = errors.join("; ") }
+        if not errors.is_empty() { faults[index + 1] = Fault.join(errors) }
         above = description
       }
     }
@@ -97,18 +95,21 @@ pub fn check(text: Str, rocks: RockList) -> Faults {
 }
 
 // A depth that isn't a number is reported by its own line's check, and not again here.
-fn contact_error(upper: Description, lower: Description) -> Text? {
+fn contact_error(upper: Description, lower: Description) -> Fault? {
   claim if descriptions.goes_down(upper) and descriptions.goes_down(lower) {
     (result is none) == meets(upper, lower)
   }
 
   claim (result is not none) == has_gap_or_overlap(upper, lower)
 
-  match (try Number.parse(lower.top)).compare(try Number.parse(upper.base)) {
-    :equal => none
-    :greater => "gap: starts at {lower.top}, but the interval above ends at {upper.base}"
-    :less => "overlap: starts at {lower.top}, but the interval above ends at {upper.base}"
+  kind = match (try Number.parse(lower.top)).compare(try Number.parse(upper.base)) {
+    :equal => return none
+    :greater => "gap"
+    :less => "overlap"
   }
+
+  above = "the interval above ends at {upper.base}"
+  Fault { message: "{kind}: starts at {lower.top}, but {above}", marker: "{kind}: {above}" }
 }
 
 // Wherever two intervals are in a valid log, the later one never starts above the other's base.

@@ -1,7 +1,8 @@
 fn sand(top: Str, base: Str) -> Text { "{top} | {base} | sand | 10YR 5/3 | 0.3 | medium sand" }
 
 fn faults_in(lines: [Text]) -> List<Text> {
-  check(lines.join("\n"), RockList.parse("sand")).map((number, fault) => "{number}: {fault}")
+  check(lines.join("\n"), RockList.parse("sand"))
+    .map((number, fault) => "{number}: {fault.message}")
 }
 
 test "intervals follow each other across notes, from any first depth" {
@@ -23,6 +24,29 @@ test "intervals that are out of order or repeated overlap" {
 test "a line's errors are joined in one fault" {
   expect faults_in([sand("0", "1"), sand("3", "2")])
     == ["2: gap: starts at 3, but the interval above ends at 1; base 2 should be deeper than top 3"]
+}
+
+fn markers_in(lines: [Text]) -> List<Text> {
+  check(lines.join("\n"), RockList.parse("sandstone\nshale")).map((_, fault) => fault.marker)
+}
+
+test "a marker has each of its line's errors, and quotes none of its fields" {
+  expect markers_in([
+    "0 | 1.5 | sandstone | 10YR 5/3 | 0.25 | medium sand",
+    "2 | 2 | shael | 10YR 5/9 | 0.25 | clay",
+    "1 | x | shale | N5 | 0 | clay",
+    "x | 3 | shale | N5 | y | clay",
+    "3 | 4",
+  ])
+    == [
+      "gap: the interval above ends at 1.5; the base should be deeper than the top; "
+        + "the rock isn't on the project's list; the color needs a whole chroma from 1 to 8; "
+        + "this size is medium sand",
+      "overlap: the interval above ends at 2; the base should be a depth such as 12.5; "
+        + "the size should be above zero",
+      "the top should be a depth such as 12.5; the size should be a number such as 0.25",
+      "expected 6 fields (top | base | rock | color | size in mm | grain class), but found 2",
+    ]
 }
 
 test "one mistake doesn't fault the next line too" {

@@ -4,6 +4,7 @@ import exec
 import io
 import system
 import user
+import ./faults { Faults }
 import ./holes { Hole }
 import ./logs
 import ./markers
@@ -178,7 +179,7 @@ fn run(path: Path, folder: Path, rocks_path: Path) -> u8 {
 
   rocks = read_rocks(rocks_path)
   var hole = Hole.open(path)
-  var text = hole.original, faults: logs.Faults = Map()
+  var text = hole.original, faults: Faults = Map()
   if kept_draft(hole) is some(draft) {
     io.print_error("Resuming the draft in {hole.draft_path.display()}.")
     text = draft
@@ -206,7 +207,7 @@ fn run(path: Path, folder: Path, rocks_path: Path) -> u8 {
       return 0
     }
 
-    for line_number, fault in faults { io.print_error("line {line_number}: {fault}") }
+    for line_number, fault in faults { io.print_error("line {line_number}: {fault.message}") }
     if not questions.wants_to_reopen() {
       io.print_error("Not saved. The draft is kept in {hole.draft_path.display()}.")
       return 1

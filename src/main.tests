@@ -10,7 +10,8 @@ const first = "0 | 1.5 | sandstone | 10YR 5/3 | 0.25 | medium sand\n"
 const good = first + "1.5 | 4 | shale | N 4/ | 0.002 | clay\n"
 const bad = first + "1.5 | 4 | shael | N 4/ | 0.002 | clay\n"
 const fault = "rock \"shael\" isn't on the project's list"
-const marked = first + "!! {fault}\n" + bad[first.size..]
+const marker = "!! the rock isn't on the project's list"
+const marked = first + "{marker}\n" + bad[first.size..]
 const report = "line 2: {fault}\n"
 const question = "Reopen the draft with the errors marked? No quits and keeps it. [Y/n]\n"
 const kept = "Not saved. The draft is kept in dh1.draft.\n"
@@ -94,8 +95,9 @@ test "a log with an error is kept as a draft, and the next run reopens it marked
 
 test "the draft is reopened, with fresh markers, until it's right" with scenarios {
   gap = "gap: starts at 2, but the interval above ends at 1.5"
+  gap_marker = "!! gap: the interval above ends at 1.5"
   shifted = "2 | 4 | shale | N 4/ | 0.002 | clay\n"
-  typed = [bad, first + "!! {fault}\n" + shifted, first + "!! {gap}\n" + good[first.size..]]
+  typed = [bad, first + "{marker}\n" + shifted, first + "{gap_marker}\n" + good[first.size..]]
   in_project(typed, () => {
     expect run_command("dh1", input: each("y\ny\n", "\n YES\r\n")) == CommandResult {
       stdout: "No errors. Saved dh1.\n",
@@ -103,7 +105,7 @@ test "the draft is reopened, with fresh markers, until it's right" with scenario
     }
 
     expect read_file("shown-2") == marked
-    expect read_file("shown-3") == first + "!! {gap}\n" + shifted
+    expect read_file("shown-3") == first + "{gap_marker}\n" + shifted
     expect read_file("dh1") == good
     expect read_file("dh1.draft") is none
   })
@@ -158,9 +160,9 @@ test "whichever field is wrong, replacing its text throughout leaves only what I
 
 test "a first line can be mended in an editor that always saves a byte-order mark" with scenarios {
   wrong = first.replace("sandstone", "shael")
-  in_project(["\u{feff}{wrong}", "\u{feff}!! {fault}\n{first}"], () => {
+  in_project(["\u{feff}{wrong}", "\u{feff}{marker}\n{first}"], () => {
     expect run_command("dh1", input: "y\n").exit_code == 0
-    expect read_file("shown-2") == "\u{feff}!! {fault}\n{wrong}"
+    expect read_file("shown-2") == "\u{feff}{marker}\n{wrong}"
     expect read_file("dh1") == "\u{feff}{first}"
   })
 }
@@ -179,7 +181,7 @@ test "quitting keeps the draft without its markers, and an unclear answer is ask
 }
 
 test "deleting all of a resumed draft but its marker changes neither file" with scenarios {
-  in_project([bad, "!! {fault}\n"], () => {
+  in_project([bad, "{marker}\n"], () => {
     write_file("dh1", good)
     expect run_command("dh1").exit_code == 1
     draft = read_file("dh1.draft")
@@ -218,7 +220,7 @@ test "an empty hole can be left empty, and a comment empties a full one" with sc
 
 test "white space and byte-order marks cancel a later round too, and the earlier one is kept"
     with scenarios {
-  blank = each("", " \t\r\n", "\u{feff}", "\u{feff}!! {fault}\r\n\u{a0}\r\r")
+  blank = each("", " \t\r\n", "\u{feff}", "\u{feff}{marker}\r\n\u{a0}\r\r")
   original = each(first, "")
   in_project([bad, blank], () => {
     write_file("dh1", original)

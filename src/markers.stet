@@ -4,6 +4,8 @@
 // own is never taken for one, even after it has been joined to a marker by a slip in the editor.
 part proofs/markers
 
+import ./faults { Faults }
+
 pub const prefix = "!! "
 const bom = "\u{feff}"
 
@@ -41,15 +43,15 @@ spec fn is_marker(marker: [u8], message: [u8], line: [u8]) -> Bool {
 }
 
 // Whether `shown` is `lines`, with one marker just above each that has a fault, and nothing else.
-pub spec fn is_marking(shown: [[u8]], lines: [[u8]], faults: Map<Int, Text>) -> Bool {
+pub spec fn is_marking(shown: [[u8]], lines: [[u8]], faults: Faults) -> Bool {
   line = lines.last() else return shown.is_empty()
   if shown.last() != line { return false }
 
   lines_above = lines[..lines.size - 1]
   shown_above = shown[..shown.size - 1]
-  message = faults.get(lines.size) else return is_marking(shown_above, lines_above, faults)
+  fault = faults.get(lines.size) else return is_marking(shown_above, lines_above, faults)
   shown_above.last() is some(marker)
-    and is_marker(marker, message, line)
+    and is_marker(marker, fault.marker, line)
     and is_marking(shown_above[..shown_above.size - 1], lines_above, faults)
 }
 
@@ -57,8 +59,7 @@ spec fn has_line(lines: [[u8]], trimmed: [u8]) -> Bool {
   any line in lines { line.trim_end() == trimmed }
 }
 
-// `faults` has a message for each faulty line, by its number from 1.
-pub fn mark(text: Str, faults: Map<Int, Text>) -> Marked {
+pub fn mark(text: Str, faults: Faults) -> Marked {
   claim result.unmark(result.text) == text
   claim head_of(result.text) == head_of(text)
   claim is_marking(lines_of(result.text), lines_of(text), faults)
@@ -86,8 +87,8 @@ pub fn mark(text: Str, faults: Map<Int, Text>) -> Marked {
       marked.is_empty()
     }
 
-    if faults.get(index + 1) is some(message) {
-      marker = marker_above(line, message, written)
+    if faults.get(index + 1) is some(fault) {
+      marker = marker_above(line, fault.marker, written)
       markers.add(marker.trim_end().bytes)
       marked.push(marker)
     }

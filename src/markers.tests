@@ -1,4 +1,10 @@
-fn marking(text: Str, faults: [(Int, Text)]) -> Marked { mark(text, Map.of_pairs(faults)) }
+import ./faults { Fault }
+
+fn fault_of(marker: Str) -> Fault { Fault { message: "not for the editor", marker } }
+
+fn marking(text: Str, faults: [(Int, Text)]) -> Marked {
+  mark(text, Map.of(faults, ((number, marker)) => (number, fault_of(marker))))
+}
 
 test "a marker goes above each faulty line, and ends as that line does" {
   expect marking("a\nb\nc", [(1, "x"), (3, "y")]).text == "!! x\na\nb\n!! y\nc"
@@ -37,10 +43,10 @@ table Piece | text: Str {
   bom       | "\u{feff}"
 }
 
-fn faults_at(pieces: [(Piece, Bool)], message: Str) -> Map<Int, Text> {
-  var faults = Map<Int, Text>()
+fn faults_at(pieces: [(Piece, Bool)], message: Str) -> Faults {
+  var faults = Map<Int, Fault>()
   for index, (_, is_faulty) in pieces {
-    if is_faulty { faults[index + 1] = message }
+    if is_faulty { faults[index + 1] = fault_of(message) }
   }
 
   faults

@@ -36,7 +36,7 @@ cat > mend <<'END'
 if [ -e shown ]; then sed 's/| fine sand/| medium sand/' shown > "$1"; else cp "$1" shown; fi
 END
 echo y | expect_exit 0 'sh mend' holes/dh1
-{ echo '!! 0.25 mm is medium sand, not "fine sand"'; cat bad; } | cmp - shown
+{ echo '!! this size is medium sand'; cat bad; } | cmp - shown
 cmp good holes/dh1
 [ "$(ls -A holes)" = dh1 ]
 
