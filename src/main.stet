@@ -4,6 +4,7 @@ import exec
 import io
 import system
 import user
+import ./copies { CopyFolder }
 import ./faults { Faults }
 import ./holes { Hole }
 import ./logs
@@ -115,6 +116,9 @@ claim never uses files except [
   Hole.save,
   Hole.keep_draft,
   Hole.remove_draft,
+  CopyFolder.make,
+  CopyFolder.remove,
+  CopyFolder.remove_if_unused,
 ]
 
 // Opens a hole's interval descriptions in your editor, and saves them once every line is right.
@@ -190,15 +194,20 @@ fn run(path: Path, folder: Path, rocks_path: Path) -> u8 {
     invariant if text.is_blank() { is_draft_blank() }
 
     marked = markers.mark(text, faults)
-    edited = marked.unmark(open_in_editor(marked.text))
+    copy_folder = CopyFolder.make(folder, path) catch e {
+      fail Stop { message: "can't make the editor's copy: {e.unquoted()}" }
+    }
+
+    edited = marked.unmark(open_in_editor(copy_folder, marked.text))
     if cancels(hole, text, edited) {
+      copy_folder.remove()
       io.print_error("The text was empty, so nothing was changed.")
       return 1
     }
 
     // This comes first, so that the work survives whatever ends the program from here on.
     text = edited
-    keep_draft(edit hole, text)
+    keep_draft(edit hole, text, copy_folder)
 
     // The list is read again, since the cure for an unknown rock may be to add it there.
     faults = logs.check(text, read_rocks(rocks_path))
@@ -237,11 +246,12 @@ fn kept_draft(hole: Hole) -> Text? {
 }
 
 // If the draft can't be written, this has the only copy of the text, and so it prints that.
-fn keep_draft(edit hole: Hole, text: Str) {
+fn keep_draft(edit hole: Hole, text: Str, copy_folder: CopyFolder) {
   claim Hole.keep_draft(_, text) returned _ or io.write_stdout(text) called
 
   hole.keep_draft(text) catch e {
     io.write_stdout(text)
+    copy_folder.remove()
     reason = match e {
       holes.LinkedDraft(_) => linked_draft
       io.Error(failure) => failure.unquoted()
@@ -249,6 +259,8 @@ fn keep_draft(edit hole: Hole, text: Str) {
 
     fail Stop { message: "can't keep the draft, so your text was printed instead: {reason}" }
   }
+
+  copy_folder.remove()
 }
 
 fn finish(hole: Hole, text: Str) {
@@ -280,15 +292,23 @@ fn read_rocks(path: Path) -> RockList {
   rocks
 }
 
-fn open_in_editor(text: Str) -> Text {
-  match user.any_editor(text, io.temp_folder(), ".txt") {
-    :saved(edited) => edited
-    :no_editor => fail Stop { message: "set VISUAL or EDITOR to your editor, as in EDITOR=nano" }
-    :failed(status) => fail Stop { message: editor_failure(status) }
+fn open_in_editor(copy_folder: CopyFolder, text: Str) -> Text {
+  outcome = copy_folder.open_editor(text) catch e {
+    copy_folder.remove_if_unused()
+    fail e
+  }
+
+  message = match outcome {
+    :saved(edited) => return edited
+    :no_editor => "set VISUAL or EDITOR to your editor, as in EDITOR=nano"
+    :failed(status) => editor_failure(status)
     :draft_left(file, status) => fail Stop {
       message: "{editor_failure(status)}. What it saved is in {file.display()}",
     }
   }
+
+  copy_folder.remove()
+  fail Stop { message }
 }
 
 fn editor_failure(status: exec.ExitStatus) -> Text {

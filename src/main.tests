@@ -1,4 +1,5 @@
 // These tests run the real main on a simulated machine, with a stand-in for the editor.
+import file_details
 import io
 import tasks
 import server/scenarios {
@@ -62,6 +63,11 @@ fn in_project(typed: [Text], scene: fn()) {
 
 // What the draft holds below its stamp.
 fn draft_text() -> Text? { try (try read_file("dh1.draft")).cut('\n').1 }
+
+// The files and folders in `folder` and below it.
+fn left_in(folder: Path) -> List<Text> {
+  main_host().run_function(() => io.walk(folder, _ => true)).map(entry => entry.name)
+}
 
 fn stopped(message: Str) -> CommandResult {
   CommandResult { exit_code: 2, stderr: "lithcheck: {message}\n" }
@@ -514,4 +520,61 @@ test "nothing is saved if the editor is missing or fails" with scenarios {
     expect left is some(file) and read_file(file.trim()) == good
     expect read_file("dh1") == first
   })
+}
+
+// Starts a run whose editor saves `text` and stays open, and waits until it has saved.
+fn start_editing(hole: Str, text: Str) -> HostProcess {
+  run = left_in(".").count(name => name.starts_with("shown-")) + 1
+  write_file("typed-{run}", text)
+  write_file("editor-waits", "")
+  process = start_command(hole, piped_input: [])
+  scenarios.wait(1s)
+  scenarios.remove_file("editor-waits")
+  process
+}
+
+test "what was saved in the editor is under the hole's folder after a power cut" with scenarios {
+  in_project([], () => {
+    write_file("holes/dh4", first)
+    _ = start_editing("holes/dh3", good)
+    power_loss()
+    expect left_in("holes").any(name => read_file("holes/{name}") == good)
+  })
+}
+
+test "a run that ends by itself leaves only the hole and any draft" with scenarios {
+  in_project([good, bad, "", bad], () => {
+    write_file("holes/dh5", first)
+    expect run_command("holes/dh5").exit_code == 0
+    expect left_in("holes") == ["dh5"]
+
+    // These quit, cancel, have an editor that fails with no change, and have no editor.
+    expect run_command("holes/dh5").exit_code == 1
+    expect run_command("holes/dh5").stderr.ends_with(canceled)
+    scenarios.remove_file("typed-4")
+    write_file("editor-fails", "")
+    expect run_command("holes/dh5").exit_code == 2
+    expect run_command("EDITOR= holes/dh5").exit_code == 2
+    expect left_in("holes") == ["dh5", "dh5.draft"]
+  })
+}
+
+test "the editor isn't opened if its copy can't be made" with scenarios {
+  is_full = each(false, true)
+  in_project([good], () => {
+    write_file("holes/dh5", first)
+    if is_full {
+      main_host().edit_disk(disk => { disk.free_bytes = 0 })
+    } else {
+      set_mode("holes", 0o555)
+    }
+
+    expect run_command("holes/dh5").exit_code == 2
+    expect read_file("shown-1") is none
+    expect left_in("holes") == ["dh5"]
+  })
+}
+
+fn set_mode(path: Path, mode: Int) {
+  main_host().run_function(() => file_details.chmod(path, mode))
 }

@@ -94,3 +94,22 @@ mkdir elsewhere
 cd elsewhere
 expect_exit 0 'cp ../good' ../holes/dh2 --rocks ../rocks.txt
 cmp ../good ../holes/dh2
+cd ..
+
+# The editor's copy is under the hole's folder, and goes with any backup that the editor made of it.
+# The hole's name is as long as its draft's allows, or isn't UTF-8.
+cat > back-up <<'END'
+cd /
+case $1 in */tidy/*) cp "$1" "$1~" && cp "$OLDPWD/good" "$1" ;; *) exit 1 ;; esac
+END
+latin1=$(printf 'gr\350s')
+for name in dh1 "$(printf %0235d 0)" "$(printf %0236d 0)" "$(printf %0249d 0)" "$latin1"; do
+  rm -rf tidy
+  mkdir tidy
+  TMPDIR=/nowhere expect_exit 0 'sh back-up' "tidy/$name"
+  [ "$(ls -A tidy)" = "$name" ]
+done
+
+# Nor need the working folder's name be UTF-8.
+mkdir "$latin1"
+(cd "$latin1"; expect_exit 0 'cp ../good' dh1 --rocks ../rocks.txt)

@@ -1,0 +1,54 @@
+// The editor's copy of a hole's text. Each edit has a folder of its own beside the hole, such as
+// dh1.txt.unfinished-5f0c2a91, so that what was saved in it outlives a run that's killed.
+import codec
+import file_changes
+import file_details
+import io
+import sha256
+import system
+import user
+
+const extension = ".txt"
+const max_hole_name_bytes = 235  // A name has at most 255 bytes, and the folder's adds 20.
+
+pub type CopyFolder { path: Path }
+
+// `parent` is the folder that `hole` is in.
+pub fn CopyFolder.make(parent: Path, hole: Path) -> CopyFolder {
+  path: Path = "{parent}/{folder_prefix(hole)}-{codec.hex(Random.bytes(4))}"
+  file_details.make_folder(path, 0o755)
+  CopyFolder { path }
+}
+
+// The editor can only be given a path that's UTF-8, so a hash stands for a name that won't do.
+fn folder_prefix(hole: Path) -> Text {
+  name = hole.name() else fail io.error(hole, :is_folder)
+  if name.bytes.size > max_hole_name_bytes or name.bytes.utf8() is none {
+    "{codec.hex(sha256.sha256(name.bytes)[..8])}.unfinished"
+  } else {
+    "{name.text()}.unfinished"
+  }
+}
+
+pub fn CopyFolder.open_editor(self, text: Str) -> user.EditResult {
+  claim before user.any_editor(shown, _, _) { shown == text }
+
+  // An absolute path is better, since the editor's command may change its working folder.
+  absolute = io.real_path(@path)
+  is_utf8 = system.encode_file_name(absolute)?.utf8() is not none
+  user.any_editor(text, if is_utf8 { system.any_path(absolute) } else { @path }, extension)
+}
+
+// Also removes the backups that the editor made.
+pub fn CopyFolder.remove(self) {
+  io.remove_tree(@path) catch e {
+    io.print_error("The editor's copy wasn't removed: {e.unquoted()}")
+  }
+}
+
+pub fn CopyFolder.remove_if_unused(self) {
+  {
+    _ = file_changes.remove_temps(@path)
+    _ = io.remove_folder_if_empty(@path)
+  } catch _ {}  // It has no text, so it does no harm.
+}
