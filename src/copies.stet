@@ -30,13 +30,32 @@ fn folder_prefix(hole: Path) -> Text {
   }
 }
 
+// `user.any_editor` removes its file as soon as it has read it, and a kill before the draft was
+// written would then lose the edit. Under this provider, the file stays.
+type NoRemoval {}
+
+NoRemoval is Fs {
+  fn remove(self, _at: system.At) -> Fs.remove { :done }
+  forward begin, read, write, list, list_with_stat, stat_path, prefetch, mkdir, mkdir_above, rename
+}
+
+// This changes nothing, but a provider of Fs is expected to come with one of Disk.
+NoRemoval is Disk {
+  forward open, open_like, open_to_change, open_above, save_target, draft, draft_in_turn, draft_like
+  forward create_to_replace, publish, copy_range, read_at, read_at_yielding, write_at, sync
+  forward sync_yielding, resize, reserve, truncate_and_reopen, size, stat_file, lock, is_locked
+  forward sync_parent, unlink, keep_open, free_space, close, real_path
+}
+
+// The copy stays until `remove` is called.
 pub fn CopyFolder.open_editor(self, text: Str) -> user.EditResult {
   claim before user.any_editor(shown, _, _) { shown == text }
 
   // An absolute path is better, since the editor's command may change its working folder.
   absolute = io.real_path(@path)
   is_utf8 = system.encode_file_name(absolute)?.utf8() is not none
-  user.any_editor(text, if is_utf8 { system.any_path(absolute) } else { @path }, extension)
+  folder: Path = if is_utf8 { system.any_path(absolute) } else { @path }
+  with Fs, Disk = NoRemoval {} { user.any_editor(text, folder, extension) }
 }
 
 // Also removes the backups that the editor made.

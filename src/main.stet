@@ -13,7 +13,7 @@ import ./names { RockList }
 import ./questions
 
 // Whether `text` is what the editor last gave back, less the markers that it was shown.
-spec fn is_latest_edit(text: Str) -> Bool {
+spec fn is_latest_edit(text: [u8]) -> Bool {
   last markers.mark returned marked
     and last user.any_editor(shown, _, _) returned :saved(edited)
     and shown == marked.text
@@ -87,6 +87,16 @@ claim before Hole.remove_draft(hole) {
     and last Hole.keep_draft(_, text) returned _
     and is_latest_edit(text)
     and (text == hole.original or Hole.save(_, text) returned _)
+}
+
+// The editor's copy is only removed once its text has been kept or printed, or if it has nothing
+// to keep.
+claim before CopyFolder.remove(_) {
+  last user.any_editor returned outcome
+    and (outcome is :no_editor | :failed(_)
+      or is_edit_kept()
+      or (last io.write_stdout(printed) returned _ and is_latest_edit(printed))
+      or (last cancels(_, _, text) returned true and is_latest_edit(text)))
 }
 
 // A blank edit never replaces a hole or a draft that has text.
@@ -245,7 +255,8 @@ fn kept_draft(hole: Hole) -> Text? {
   }
 }
 
-// If the draft can't be written, this has the only copy of the text, and so it prints that.
+// If the draft can't be written, it prints the text instead. Either way, the editor's copy has then
+// done its job.
 fn keep_draft(edit hole: Hole, text: Str, copy_folder: CopyFolder) {
   claim Hole.keep_draft(_, text) returned _ or io.write_stdout(text) called
 

@@ -1,5 +1,6 @@
 // These tests run the real main on a simulated machine, with a stand-in for the editor.
 import file_details
+import file_trees
 import io
 import tasks
 import server/scenarios {
@@ -42,6 +43,7 @@ fn run_editor() -> u8 {
   run = io.list_names(".").count(name => name.starts_with("shown-")) + 1
   io.save("./shown-{run}", io.read(file))
   if io.exists("./typed-{run}") { io.save(file, io.read("./typed-{run}")) }
+  io.save("editor-has-saved", "")
   if io.exists("editor-waits") { _ = tasks.sleep(1m) }
   if io.exists("editor-fails") { 1 } else { 0 }
 }
@@ -539,6 +541,24 @@ test "what was saved in the editor is under the hole's folder after a power cut"
     _ = start_editing("holes/dh3", good)
     power_loss()
     expect left_in("holes").any(name => read_file("holes/{name}") == good)
+  })
+}
+
+test "wherever a run is killed or its disk fails, what was saved in the editor can be found"
+    with scenarios {
+  set_time_limit(120s)
+  text = each(good, bad)
+  in_project([text], () => {
+    write_file("holes/dh3", first)
+    simulate(() => {
+      ended = run_command("holes/dh3")
+      if read_file("editor-has-saved") is none { return }
+
+      // It's only printed if the draft can't be written.
+      expect ended.stdout == text or left_in("holes").any(name => {
+        not file_trees.is_unfinished(name) and (read_file("holes/{name}") else "").ends_with(text)
+      })
+    })
   })
 }
 
