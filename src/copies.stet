@@ -9,6 +9,7 @@ import system
 import user
 
 const extension = ".txt"
+const folder_mode = 0o755        // A colleague's run has to list it. The copy itself is private.
 const max_hole_name_bytes = 235  // A name has at most 255 bytes, and the folder's adds 20.
 
 pub type CopyFolder { path: Path }
@@ -16,7 +17,10 @@ pub type CopyFolder { path: Path }
 // `parent` is the folder that `hole` is in.
 pub fn CopyFolder.make(parent: Path, hole: Path) -> CopyFolder {
   path: Path = "{parent}/{folder_prefix(hole)}-{codec.hex(Random.bytes(4))}"
-  file_details.make_folder(path, 0o755)
+  file_details.make_folder(path, folder_mode)
+
+  // This undoes the umask. It may fail on a disk that has no modes, where it isn't needed.
+  file_details.chmod(path, folder_mode) catch _ {}
   CopyFolder { path }
 }
 
@@ -27,6 +31,40 @@ fn folder_prefix(hole: Path) -> Text {
     "{codec.hex(sha256.sha256(name.bytes)[..8])}.unfinished"
   } else {
     "{name.text()}.unfinished"
+  }
+}
+
+// The copies of `hole` that other runs have open, or have left.
+pub fn find(parent: Path, hole: Path) -> List<Path> {
+  prefix = folder_prefix(hole)
+  var found = List<Path>()
+  for name in names_in(parent) {
+    if name.cut_last('-') is (start, some(_)) and start == prefix {
+      found.append(copies_in("{parent}/{name}"))
+    }
+  }
+
+  found
+}
+
+// This leaves out an editor's own files, such as NAME.txt~, .NAME.txt.swp and .#NAME.txt.
+fn copies_in(folder: Path) -> List<Path> {
+  var copies = List<Path>()
+  for name in names_in(folder) {
+    if name.ends_with(extension) and not name.starts_with(".") { copies.push("{folder}/{name}") }
+  }
+
+  copies
+}
+
+// A folder that can't be listed is no reason to keep the geologist from working.
+fn names_in(folder: Path) -> List<Text> {
+  io.list_names(folder) catch e {
+    if e.reason is not :missing | :not_folder {
+      io.print_error("Can't look for unfinished edits: {e.unquoted()}")
+    }
+
+    []
   }
 }
 

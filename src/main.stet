@@ -191,6 +191,10 @@ fn run(path: Path, folder: Path, rocks_path: Path) -> u8 {
   if io.stat(folder) is none { fail io.error(folder, :missing) }
   if path.text().ends_with("/") { fail io.error(path, :is_folder) }
 
+  for file in copies.find(folder, path) {
+    io.print_error("An unfinished edit of {path.display()} is in {file.display()}.")
+  }
+
   rocks = read_rocks(rocks_path)
   var hole = Hole.open(path)
   var text = hole.original, faults: Faults = Map()

@@ -535,12 +535,67 @@ fn start_editing(hole: Str, text: Str) -> HostProcess {
   process
 }
 
-test "what was saved in the editor is under the hole's folder after a power cut" with scenarios {
+// Runs the checker on `hole` with no edit, and returns the copies that it names.
+fn copies_named(hole: Str) -> List<Text> {
+  ended = run_command(hole)
+  expect ended.exit_code == 0
+  ended.stderr.lines().map(line => {
+    file = line.strip_prefix("An unfinished edit of {hole} is in ")?.strip_suffix(".")
+    Text(file else panic("unexpected: {line}"))
+  })
+}
+
+test "after a kill or a power cut, the hole's runs name the copy until it's deleted"
+    with scenarios {
+  is_killed = each(true, false)
   in_project([], () => {
     write_file("holes/dh4", first)
-    _ = start_editing("holes/dh3", good)
-    power_loss()
-    expect left_in("holes").any(name => read_file("holes/{name}") == good)
+    process = start_editing("holes/dh3", good)
+    if is_killed { process.signal(:kill) } else { power_loss() }
+
+    [file] = copies_named("holes/dh3") else panic("expected one copy")
+    expect file.starts_with("holes/") and read_file(file) == good
+    expect read_file("shown-2") == "# top | base | rock | color | size in mm | grain class\n"
+    for other in ["holes/dh4", "holes/dh", "holes/dh3.txt", "holes/dh3.unfinished", "dh3"] {
+      expect copies_named(other) == []
+    }
+
+    expect copies_named("./holes/../holes/dh3").map(read_file) == [some(good)]
+    scenarios.remove_file(file)
+    expect copies_named("holes/dh3") == []
+  })
+}
+
+test "each copy gets one line, whether its run was killed, had a failed editor or is still going"
+    with scenarios {
+  in_project(["# failed\n"], () => {
+    write_file("editor-fails", "")
+    expect run_command("dh1").exit_code == 2
+    scenarios.remove_file("editor-fails")
+    start_editing("dh1", "# killed\n").signal(:kill)
+    going = start_editing("dh1", "# going\n")
+
+    files = copies_named("dh1")
+    expect files.filter_map(read_file).sorted() == ["# failed\n", "# going\n", "# killed\n"]
+    for file in files {
+      (folder, name) = file.cut_last('/')
+      for stray in ["{file}~", "{folder}/.#{name else ""}"] { write_file(stray, "") }
+    }
+
+    expect copies_named("dh1") == files
+    expect going.wait_for_exit(1h) == 0
+    expect read_file("dh1") == "# going\n"
+    expect copies_named("dh1").filter_map(read_file).sorted() == ["# failed\n", "# killed\n"]
+  })
+}
+
+test "a folder that can't be listed is reported, and the run goes on" with scenarios {
+  in_project([good], () => {
+    write_file("dh1.unfinished-00000000/copy.txt", bad)
+    set_mode("dh1.unfinished-00000000", 0)
+    ended = run_command("dh1")
+    expect ended.stderr.starts_with("Can't look for unfinished edits: ./dh1.unfinished-00000000")
+    expect ended.exit_code == 0 and read_file("dh1") == good
   })
 }
 

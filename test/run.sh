@@ -113,3 +113,13 @@ done
 # Nor need the working folder's name be UTF-8.
 mkdir "$latin1"
 (cd "$latin1"; expect_exit 0 'cp ../good' dh1 --rocks ../rocks.txt)
+
+# A killed run's copy is named by the next. Whatever the umask, colleagues can find it but not read it.
+mkdir killed
+echo 'cp good "$1"; kill -9 $PPID' > save-and-kill
+(umask 077; expect_exit 137 'sh save-and-kill' killed/dh3.txt) 2> /dev/null
+expect_exit 0 true killed/dh3.txt
+file=$(sed -n 's|^An unfinished edit of killed/dh3.txt is in \(killed/.*\)\.$|\1|p' err)
+cmp good "$file"
+ls -l "$file" | grep -q '^-rw-------'
+ls -ld "$(dirname "$file")" | grep -q '^drwxr-xr-x'
