@@ -12,16 +12,22 @@ const extension = ".txt"
 const folder_mode = 0o755        // A colleague's run has to list it. The copy itself is private.
 const max_hole_name_bytes = 235  // A name has at most 255 bytes, and the folder's adds 20.
 
-pub type CopyFolder { path: Path }
+// The lock keeps other runs from taking the folder for a leftover while it has no copy yet.
+pub type CopyFolder { path: Path, lock: io.Lock? }
 
 // `parent` is the folder that `hole` is in.
 pub fn CopyFolder.make(parent: Path, hole: Path) -> CopyFolder {
-  path: Path = "{parent}/{folder_prefix(hole)}-{codec.hex(Random.bytes(4))}"
-  file_details.make_folder(path, folder_mode)
+  loop {
+    path: Path = "{parent}/{folder_prefix(hole)}-{codec.hex(Random.bytes(4))}"
+    file_details.make_folder(path, folder_mode)
 
-  // This undoes the umask. It may fail on a disk that has no modes, where it isn't needed.
-  file_details.chmod(path, folder_mode) catch _ {}
-  CopyFolder { path }
+    // The chmod undoes the umask. Some disks have no modes or no locks, and can do without.
+    file_details.chmod(path, folder_mode) catch _ {}
+    lock: io.Lock? = io.lock("{path}/") catch _ { none }
+
+    // Another run may have removed it before it was locked.
+    if io.exists(path) { return CopyFolder { path, lock } }
+  }
 }
 
 // The editor can only be given a path that's UTF-8, so a hash stands for a name that won't do.
@@ -35,16 +41,31 @@ fn folder_prefix(hole: Path) -> Text {
 }
 
 // The copies of `hole` that other runs have open, or have left.
-pub fn find(parent: Path, hole: Path) -> List<Path> {
-  prefix = folder_prefix(hole)
-  var found = List<Path>()
-  for name in names_in(parent) {
-    if name.cut_last('-') is (start, some(_)) and start == prefix {
-      found.append(copies_in("{parent}/{name}"))
-    }
-  }
+pub fn find(parent: Path, hole: Path) -> List<Path> { folders_of(parent, hole).flat_map(copies_in) }
 
-  found
+// Removes the folders whose copies the geologist has deleted.
+pub fn remove_unused_folders(parent: Path, hole: Path) {
+  for folder in folders_of(parent, hole) {
+    _lock = io.lock("{folder}/", 0s) catch _ { continue }
+    remove_if_unused(folder)
+  }
+}
+
+fn remove_if_unused(folder: Path) {
+  claim never uses files except [files.read, file_changes.remove_temps, io.remove_folder_if_empty]
+
+  if not copies_in(folder).is_empty() { return }
+  {
+    _ = file_changes.remove_temps(folder)
+    _ = io.remove_folder_if_empty(folder)
+  } catch _ {}  // It may be a colleague's, and it does no harm.
+}
+
+fn folders_of(parent: Path, hole: Path) -> List<Path> {
+  prefix = folder_prefix(hole)
+  names =
+    names_in(parent).filter(name => name.cut_last('-') is (start, some(_)) and start == prefix)
+  names.map(name => "{parent}/{name}")
 }
 
 // This leaves out an editor's own files, such as NAME.txt~, .NAME.txt.swp and .#NAME.txt.
@@ -93,7 +114,10 @@ pub fn CopyFolder.open_editor(self, text: Str) -> user.EditResult {
   absolute = io.real_path(@path)
   is_utf8 = system.encode_file_name(absolute)?.utf8() is not none
   folder: Path = if is_utf8 { system.any_path(absolute) } else { @path }
-  with Fs, Disk = NoRemoval {} { user.any_editor(text, folder, extension) }
+  with Fs, Disk = NoRemoval {} { user.any_editor(text, folder, extension) } catch e {
+    remove_if_unused(@path)
+    fail e
+  }
 }
 
 // Also removes the backups that the editor made.
@@ -101,11 +125,4 @@ pub fn CopyFolder.remove(self) {
   io.remove_tree(@path) catch e {
     io.print_error("The editor's copy wasn't removed: {e.unquoted()}")
   }
-}
-
-pub fn CopyFolder.remove_if_unused(self) {
-  {
-    _ = file_changes.remove_temps(@path)
-    _ = io.remove_folder_if_empty(@path)
-  } catch _ {}  // It has no text, so it does no harm.
 }

@@ -128,7 +128,8 @@ claim never uses files except [
   Hole.remove_draft,
   CopyFolder.make,
   CopyFolder.remove,
-  CopyFolder.remove_if_unused,
+  copies.remove_if_unused,
+  io.lock,
 ]
 
 // Opens a hole's interval descriptions in your editor, and saves them once every line is right.
@@ -191,6 +192,7 @@ fn run(path: Path, folder: Path, rocks_path: Path) -> u8 {
   if io.stat(folder) is none { fail io.error(folder, :missing) }
   if path.text().ends_with("/") { fail io.error(path, :is_folder) }
 
+  copies.remove_unused_folders(folder, path)
   for file in copies.find(folder, path) {
     io.print_error("An unfinished edit of {path.display()} is in {file.display()}.")
   }
@@ -308,10 +310,7 @@ fn read_rocks(path: Path) -> RockList {
 }
 
 fn open_in_editor(copy_folder: CopyFolder, text: Str) -> Text {
-  outcome = copy_folder.open_editor(text) catch e {
-    copy_folder.remove_if_unused()
-    fail e
-  }
+  outcome = copy_folder.open_editor(text)
 
   message = match outcome {
     :saved(edited) => return edited

@@ -394,6 +394,7 @@ test "however two runs take turns at the disk, neither loses its line or saves a
     simulate(only: [], () => {
       runs = lines.map(line => start_command("APPEND={line} dh1", piped_input: []))
       for run in runs { expect run.wait_for_exit(1h) is some(0..=2) }
+      expect not left_in(".").any(name => name.contains("unfinished"))
 
       saved = read_file("dh1") else panic("the hole is gone")
       expect saved.starts_with(first) and not saved.contains("?")
@@ -563,6 +564,7 @@ test "after a kill or a power cut, the hole's runs name the copy until it's dele
     expect copies_named("./holes/../holes/dh3").map(read_file) == [some(good)]
     scenarios.remove_file(file)
     expect copies_named("holes/dh3") == []
+    expect left_in("holes") == ["dh4"]
   })
 }
 
