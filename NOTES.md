@@ -33,4 +33,5 @@
 - If the editor exits with an error, the hole and the draft stay as they were. Anything that it saved is left, with its markers, in the editor's copy, which the message names.
 - The editor's copy is under the hole's folder. If it can't be made there, the program stops before the editor opens.
 - Each run names every copy that another run on that hole has, or has left, before the editor first opens. It never resumes, saves or deletes one. Other runs leave only the hole and any draft.
+- The copy's folder is removed with the editor's backups in it, unless a second .txt file was saved there. One that's left goes at the hole's next run, once it has been emptied.
 - A file that isn't UTF-8 isn't opened. A line with U+FFFD (which replaces other bytes that the editor saves) or a lone carriage return is an error, even in a comment. The one exception is a carriage return that ends the file.

@@ -122,6 +122,10 @@ pub fn CopyFolder.open_editor(self, text: Str) -> user.EditResult {
 
 // Also removes the backups that the editor made.
 pub fn CopyFolder.remove(self) {
+  // An editor's Save As offers this folder, and a second text there may be the only one with the
+  // work.
+  if copies_in(@path).size > 1 { return }
+
   io.remove_tree(@path) catch e {
     io.print_error("The editor's copy wasn't removed: {e.unquoted()}")
   }

@@ -123,3 +123,10 @@ file=$(sed -n 's|^An unfinished edit of killed/dh3.txt is in \(killed/.*\)\.$|\1
 cmp good "$file"
 ls -l "$file" | grep -q '^-rw-------'
 ls -ld "$(dirname "$file")" | grep -q '^drwxr-xr-x'
+
+# A text that's saved under another name in the copy's folder isn't removed with it.
+mkdir renamed
+echo 'cp good "$(dirname "$1")/mine.txt"' > save-as
+expect_exit 0 'sh save-as' renamed/dh1
+expect_exit 0 true renamed/dh1
+cmp good "$(sed -n 's|^An unfinished edit of renamed/dh1 is in \(.*/mine.txt\)\.$|\1|p' err)"
