@@ -118,13 +118,40 @@ pub fn Hole.keep_draft(edit self, text: Str) {
   }
 
   claim if succeeds { Snapshot.replace_if_unchanged returned _ }
-  claim never uses files except [files.read, Snapshot.replace_if_unchanged]
+  claim never uses files except [files.read, Snapshot.replace_if_unchanged, share_draft]
 
   if is_draft_linked(@path, @draft_path) { fail LinkedDraft {} }
 
   contents = "{@stamp()}\n{text}"
-  @draft.replace_if_unchanged(@draft_path, contents, mode: 0o600)
+  @draft.replace_if_unchanged(@draft_path, contents, mode: @new_draft_mode())
+  if @draft.bytes is none and not @is_new() { share_draft(@path, @draft_path) }
   @draft = Snapshot { bytes: contents.bytes }
+}
+
+// The umask is taken off this, and `share_draft` then takes off any owner's bits that the hole
+// lacks.
+fn Hole.new_draft_mode(self) -> Int {
+  if file_details.metadata(@path, follow: true) is some(hole) { return (hole.mode & 0o777) | 0o600 }
+
+  // A hole that was removed during the edit may have been private.
+  if @is_new() { 0o666 } else { 0o600 }
+}
+
+// A mode only means the same for both files if the draft has the hole's group and ACL too. If it
+// can't be given those, it's made private.
+fn share_draft(path: Path, draft_path: Path) {
+  is_shared = {
+    draft = io.open_to_write(draft_path, create: false)
+    mask = file_details.metadata_of(draft).mode & 0o777
+    file_details.copy_permissions(io.open(path), draft, mask)
+  } catch _ {
+    false
+  }
+
+  // The text has been kept by now, even on a disk that has no modes.
+  if not is_shared {
+    file_details.chmod(draft_path, 0o600) catch _ {}
+  }
 }
 
 pub fn Hole.remove_draft(self) {

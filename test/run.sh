@@ -85,6 +85,14 @@ ls -l modes/old | grep -q '^-rw-------'
 (umask 002; expect_exit 1 'cp bad' modes/old < /dev/null)
 ls -l modes/old.draft | grep -q '^-rw-------'
 
+# Otherwise colleagues share it, as far as they share the hole.
+echo '# old' > modes/group
+chmod 640 modes/group
+for hole in new shared group; do (umask 002; expect_exit 1 'cp bad' modes/$hole < /dev/null); done
+ls -l modes/new.draft | grep -q '^-rw-rw-r--'
+ls -l modes/shared.draft | grep -q '^-rw-rw-r--'
+ls -l modes/group.draft | grep -q '^-rw-r-----'
+
 # A pipe can't be read again after the edit, so it's refused as the list before the editor opens.
 cat rocks.txt | expect_exit 2 'touch opened; cp good' piped --rocks /dev/stdin
 [ ! -e opened ] || { echo 'the editor was opened'; exit 1; }
