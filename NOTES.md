@@ -26,6 +26,7 @@
 - A new hole starts as a heading, and its file is only made if that's changed. A log with only comments has no errors, so it's saved.
 - A blank edit doesn't cancel if the text that was opened was blank too, unless that's a blank draft of a hole that has text. Zero-width spaces count as blank.
 - A new hole's permissions follow the umask. A new draft gets its hole's permissions less the umask, or those of any new file if the hole is new. It gets the hole's group and ACL too, and is private if it can't. A draft that's already there keeps its permissions.
+- If you can't write a colleague's draft, the program stops before the editor opens. A read-only draft of your own is made writable.
 - Enter reopens the draft. Ctrl-C, Ctrl-D or the end of the input quits. With no terminal, answers are read as lines from standard input.
 - A draft's first line says which version of the hole it was begun from, and isn't shown in the editor. If the hole has changed since, or that line is missing, the program stops until the draft is deleted or given the first line that the message shows.
 - If the draft is a symbolic link, or the hole is a link to it, the program stops.

@@ -109,6 +109,20 @@ pub fn Hole.kept_draft(self) -> Text? {
   text
 }
 
+// A draft may be read-only, as its hole is, or a colleague's that this user can only read. This
+// mends the first and fails for the second, so that neither is only found out after the edit.
+pub fn Hole.make_draft_writable(self) {
+  claim before file_details.chmod(path, _) { path == @draft_path }
+  claim never uses files except [files.read, file_details.chmod]
+
+  if FileInfo.check_access(@draft_path, :write) is not :failed(:denied) { return }
+  draft = file_details.metadata(@draft_path, follow: false) else return
+
+  // If its owner may write it, that's someone else.
+  if (draft.mode & 0o200) != 0 { fail io.error(@draft_path, :denied) }
+  file_details.chmod(@draft_path, (draft.mode & 0o777) | 0o200)
+}
+
 pub fn Hole.keep_draft(edit self, text: Str) {
   claim before Snapshot.replace_if_unchanged(seen, path, bytes, _) {
     seen == old @draft

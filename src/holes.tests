@@ -80,3 +80,11 @@ test "a draft is private if its hole was removed, or is in a group that its auth
   hole.keep_draft("error")
   expect metadata_of("dh1.draft").mode == 0o600
 }
+
+test "a colleague's draft that can only be read is refused, and left as it is" {
+  io.save("dh1.draft", "# Ann's")
+  (Fs.user, Fs.group) = (1000, 1000)
+  FileInfo.check_access.answer_next(:failed(:denied))  // The fake only enforces an owner's bits.
+  expect Hole.open("dh1").make_draft_writable() fails io.Error { reason: :denied, .. }
+  expect metadata_of("dh1.draft").mode == 0o644
+}

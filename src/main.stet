@@ -124,6 +124,7 @@ claim never uses files except [
   files.read,
   user.any_editor,
   Hole.save,
+  Hole.make_draft_writable,
   Hole.keep_draft,
   Hole.remove_draft,
   CopyFolder.make,
@@ -208,6 +209,10 @@ fn run(path: Path, folder: Path, rocks_path: Path) -> u8 {
 
   loop {
     invariant if text.is_blank() { is_draft_blank() }
+
+    hole.make_draft_writable() catch e {
+      fail Stop { message: "can't write the draft: {e.unquoted()}" }
+    }
 
     marked = markers.mark(text, faults)
     copy_folder = CopyFolder.make(folder, path) catch e {

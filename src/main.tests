@@ -655,3 +655,18 @@ test "the editor isn't opened if its copy can't be made" with scenarios {
 fn set_mode(path: Path, mode: Int) {
   main_host().run_function(() => file_details.chmod(path, mode))
 }
+
+test "a read-only hole's draft can be edited again, and is saved once the hole can be"
+    with scenarios {
+  in_project([bad, good], () => {
+    set_mode("dh1", 0o444)
+    expect run_command("dh1", input: "y\n").stderr.ends_with("Your text is kept in dh1.draft\n")
+    expect draft_text() == good
+
+    set_mode("dh1", 0o644)
+    expect run_command("dh1") == CommandResult {
+      stdout: "No errors. Saved dh1.\n",
+      stderr: "Resuming the draft in dh1.draft.\n",
+    }
+  })
+}
