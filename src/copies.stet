@@ -40,15 +40,22 @@ fn folder_prefix(hole: Path) -> Text {
   }
 }
 
-// The copies of `hole` that other runs have open, or have left.
-pub fn find(parent: Path, hole: Path) -> List<Path> { folders_of(parent, hole).flat_map(copies_in) }
+// Returns the copies of `hole` that other runs have open or have left. On the way, it removes the
+// folders whose copies the geologist has deleted.
+pub fn survey(parent: Path, hole: Path) -> List<Path> {
+  prefix = folder_prefix(hole)
+  var found = List<Path>()
+  for name in names_in(parent) {
+    (start, some(_)) = name.cut_last('-') else continue
+    if start != prefix { continue }
 
-// Removes the folders whose copies the geologist has deleted.
-pub fn remove_unused_folders(parent: Path, hole: Path) {
-  for folder in folders_of(parent, hole) {
+    folder: Path = "{parent}/{name}"
+    found.append(copies_in(folder))
     _lock = io.lock("{folder}/", 0s) catch _ { continue }
     remove_if_unused(folder)
   }
+
+  found
 }
 
 fn remove_if_unused(folder: Path) {
@@ -59,13 +66,6 @@ fn remove_if_unused(folder: Path) {
     _ = file_changes.remove_temps(folder)
     _ = io.remove_folder_if_empty(folder)
   } catch _ {}  // It may be a colleague's, and it does no harm.
-}
-
-fn folders_of(parent: Path, hole: Path) -> List<Path> {
-  prefix = folder_prefix(hole)
-  names =
-    names_in(parent).filter(name => name.cut_last('-') is (start, some(_)) and start == prefix)
-  names.map(name => "{parent}/{name}")
 }
 
 // This leaves out an editor's own files, such as NAME.txt~, .NAME.txt.swp and .#NAME.txt.

@@ -193,8 +193,7 @@ fn run(path: Path, folder: Path, rocks_path: Path) -> u8 {
   if io.stat(folder) is none { fail io.error(folder, :missing) }
   if path.text().ends_with("/") { fail io.error(path, :is_folder) }
 
-  copies.remove_unused_folders(folder, path)
-  for file in copies.find(folder, path) {
+  for file in copies.survey(folder, path) {
     io.print_error("An unfinished edit of {path.display()} is in {file.display()}.")
   }
 
@@ -316,7 +315,6 @@ fn read_rocks(path: Path) -> RockList {
 
 fn open_in_editor(copy_folder: CopyFolder, text: Str) -> Text {
   outcome = copy_folder.open_editor(text)
-
   message = match outcome {
     :saved(edited) => return edited
     :no_editor => "set VISUAL or EDITOR to your editor, as in EDITOR=nano"

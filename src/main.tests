@@ -596,7 +596,8 @@ test "a folder that can't be listed is reported, and the run goes on" with scena
     write_file("dh1.unfinished-00000000/copy.txt", bad)
     set_mode("dh1.unfinished-00000000", 0)
     ended = run_command("dh1")
-    expect ended.stderr.starts_with("Can't look for unfinished edits: ./dh1.unfinished-00000000")
+    expect ended.stderr
+      == "Can't look for unfinished edits: ./dh1.unfinished-00000000: access is denied\n"
     expect ended.exit_code == 0 and read_file("dh1") == good
   })
 }
@@ -604,9 +605,10 @@ test "a folder that can't be listed is reported, and the run goes on" with scena
 test "wherever a run is killed or its disk fails, what was saved in the editor can be found"
     with scenarios {
   set_time_limit(120s)
-  text = each(good, bad)
+  (text, is_failing) = each((good, false), (bad, false), (good, true))
   in_project([text], () => {
     write_file("holes/dh3", first)
+    if is_failing { write_file("editor-fails", "") }
     simulate(() => {
       ended = run_command("holes/dh3")
       if read_file("editor-has-saved") is none { return }
