@@ -2,6 +2,8 @@
 
 ## Open questions about the spec
 - **What of lost core, or a rock with no grains?** The spec gives every line a color and a size and allows no gap, so nothing is exempt.
+- **Should a colleague be able to open an unfinished edit?** Here their runs name it, but only its author can read or delete it, as with the editor's copy before. It could take the draft's permissions.
+- **Should the copy stay when the draft can't be written?** Here the text is printed and the copy is removed, since such a run is to leave nothing behind. From then on the text isn't beside the hole, and closing the terminal loses it.
 
 ## Rules that must always hold
 1. The hole's file is never saved while any line has an error.
@@ -22,7 +24,7 @@
 - Numbers are digits with an optional point. There's no sign, exponent, unit or decimal comma.
 - The list of rocks may have blank lines and # comments. It's read again after each edit, so it can't be a pipe, and the program stops if it's missing or empty.
 - A hole's own file opens without markers, and a resumed draft opens with them. A draft is kept without them.
-- Only the markers that this round put in are taken out. One that was edited, or a line of your own that starts with `!! `, stays and is an error.
+- Only the markers that this round put in are taken out. One that was edited, or a line of your own that starts with `!! `, stays and is an error. A line that you type in that round, word for word as one of them, can't be told from it.
 - A new hole starts as a heading, and its file is only made if that's changed. A log with only comments has no errors, so it's saved.
 - A blank edit doesn't cancel if the text that was opened was blank too, unless that's a blank draft of a hole that has text. Zero-width spaces count as blank.
 - A new hole's permissions follow the umask. A new draft gets its hole's permissions less the umask, or those of any new file if the hole is new. It gets the hole's group and ACL too, and is private if it can't. A draft that's already there keeps its permissions.
@@ -30,9 +32,10 @@
 - Enter reopens the draft. Ctrl-C, Ctrl-D or the end of the input quits. With no terminal, answers are read as lines from standard input.
 - A draft's first line says which version of the hole it was begun from, and isn't shown in the editor. If the hole has changed since, or that line is missing, the program stops until the draft is deleted or given the first line that the message shows.
 - If the draft is a symbolic link, or the hole is a link to it, the program stops.
-- If the draft can't be written, or another run has changed it, the text is printed on standard output and nothing is saved.
+- If the draft can't be written, or another run has changed it, the text is printed on standard output and nothing is saved. If it can't be printed either, the editor's copy stays.
 - If the editor exits with an error, the hole and the draft stay as they were. Anything that it saved is left, with its markers, in the editor's copy, which the message names.
-- The editor's copy is under the hole's folder. If it can't be made there, the program stops before the editor opens.
+- The editor's copy is under the hole's folder. If it can't be made there, or the folder is named by a path that isn't UTF-8, the program stops before the editor opens.
 - Each run names every copy that another run on that hole has, or has left, before the editor first opens. It never resumes, saves or deletes one. Other runs leave only the hole and any draft.
+- Like the draft, the copy goes by the name that you give, so a hole that's a link has its own. A folder that can't be searched for copies gets a warning, and the run goes on.
 - The copy's folder is removed with the editor's backups in it, unless a second .txt file was saved there. One that's left goes at the hole's next run, once it has been emptied.
 - A file that isn't UTF-8 isn't opened. A line with U+FFFD (which replaces other bytes that the editor saves) or a lone carriage return is an error, even in a comment. The one exception is a carriage return that ends the file.
