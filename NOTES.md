@@ -1,28 +1,35 @@
 # Notes
 
 ## Open questions about the spec
-- **What of lost core, or a rock with no grains?** The spec gives every line a color and a size and allows no gap, so nothing is exempt.
-- **Should a colleague be able to open an unfinished edit?** Here their runs name it, but only its author can read or delete it, as with the editor's copy before. It could take the draft's permissions.
-- **Should the copy stay when the draft can't be written?** Here the text is printed and the copy is removed, since such a run is to leave nothing behind. From then on the text isn't beside the hole, and closing the terminal loses it.
+None.
 
 ## Rules that must always hold
 1. The hole's file is never saved while any line has an error.
 2. A grain size exactly on a phi boundary is in the coarser class, and one that's below it by any amount is in the finer.
 3. Taking the markers out of a marked draft gives back exactly what I wrote.
 4. A color is accepted only if its hue step, value and chroma are in the chart's ranges.
-5. A rock name is accepted only if it's on the project's list.
+5. A rock name is accepted only if it's on the project's list. Lost core isn't a rock, and needn't be.
 6. The intervals that I save have no gaps and no overlaps.
 7. What I saved in the editor isn't lost when I quit or a save fails, and it doesn't overwrite what someone else saved meanwhile.
 8. A blank edit never replaces a hole or a draft that has text.
 9. What I saved in the editor can be found beside the hole after the program is killed.
 10. No line of mine is ever taken out as a marker.
+11. A range passes only under the finest and coarsest classes of the sizes in it, compared exactly.
+12. Only lost core is saved without a color, and only lost core or a rock whose size is optional without a size.
+13. A log that passed before there were ranges, remarks and lost core still passes, unless it has a rock called lost core.
 
 ## Other rules that a user would notice
 - Rock names and grain classes are compared without regard to case or spacing. A color's letters have to be capitals.
 - A color in the chart's ranges is accepted even if no chart prints a chip for it.
 - The first interval needn't start at 0.
 - Numbers are digits with an optional point. There's no sign, exponent, unit or decimal comma.
+- A dash, alone or in a range, is the keyboard's hyphen. An en dash won't do.
+- Of several colors, the error quotes only the first that's wrong. An empty one is wrong.
+- A range's error quotes the whole size. An end that isn't a number is reported first, then one that's zero, and then ends that are equal or reversed.
+- Errors come in their fields' order. Two dashes on a listed rock that needs a size get one error, in the size's place. On an unlisted rock they get none of their own.
+- Lost core has three fields, or six or seven, so a remark on it needs the three dashes. What the list says of a rock called lost core makes no difference.
 - The list of rocks may have blank lines and # comments. It's read again after each edit, so it can't be a pipe, and the program stops if it's missing or empty.
+- The program also stops, naming the first such line, if the list has a `|` in anything but a comment or `NAME | size optional`. A comment is a whole line, so none can follow a name. One `size optional` line is enough, whatever other lines name that rock.
 - A hole's own file opens without markers, and a resumed draft opens with them. A draft is kept without them.
 - Only the markers that this round put in are taken out. One that was edited, or a line of your own that starts with `!! `, stays and is an error. A line that you type in that round, word for word as one of them, can't be told from it.
 - A new hole starts as a heading, and its file is only made if that's changed. A log with only comments has no errors, so it's saved.
@@ -32,7 +39,7 @@
 - Enter reopens the draft. Ctrl-C, Ctrl-D or the end of the input quits. With no terminal, answers are read as lines from standard input.
 - A draft's first line says which version of the hole it was begun from, and isn't shown in the editor. If the hole has changed since, or that line is missing, the program stops until the draft is deleted or given the first line that the message shows.
 - If the draft is a symbolic link, or the hole is a link to it, the program stops.
-- If the draft can't be written, or another run has changed it, the text is printed on standard output and nothing is saved. If it can't be printed either, the editor's copy stays.
+- If the draft can't be written, or another run has changed it, the text is printed on standard output and nothing is saved. The editor's copy stays too, as an unfinished edit.
 - If the editor exits with an error, the hole and the draft stay as they were. Anything that it saved is left, with its markers, in the editor's copy, which the message names.
 - The editor's copy is under the hole's folder. If it can't be made there, or the folder is named by a path that isn't UTF-8, the program stops before the editor opens.
 - Each run names every copy that another run on that hole has, or has left, before the editor first opens. It never resumes, saves or deletes one. Other runs leave only the hole and any draft.
