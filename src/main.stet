@@ -89,13 +89,11 @@ claim before Hole.remove_draft(hole) {
     and (text == hole.original or Hole.save(_, text) returned _)
 }
 
-// The editor's copy is only removed once its text has been kept or printed, or if it has nothing
-// to keep.
+// The editor's copy is only removed once its text has been kept, or if it has nothing to keep.
 claim before CopyFolder.remove(_) {
   last user.any_editor returned outcome
     and (outcome is :no_editor | :failed(_)
       or is_edit_kept()
-      or (last io.write_stdout(printed) returned _ and is_latest_edit(printed))
       or (last cancels(_, _, text) returned true and is_latest_edit(text)))
 }
 
@@ -265,14 +263,13 @@ fn kept_draft(hole: Hole) -> Text? {
   }
 }
 
-// If the draft can't be written, it prints the text instead. Either way, the editor's copy has then
-// done its job.
+// If the draft can't be written, it prints the text instead, and leaves the editor's copy as an
+// unfinished edit.
 fn keep_draft(edit hole: Hole, text: Str, copy_folder: CopyFolder) {
   claim Hole.keep_draft(_, text) returned _ or io.write_stdout(text) called
 
   hole.keep_draft(text) catch e {
     io.write_stdout(text)
-    copy_folder.remove()
     reason = match e {
       holes.LinkedDraft(_) => linked_draft
       io.Error(failure) => failure.unquoted()

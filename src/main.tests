@@ -289,16 +289,22 @@ test "the draft survives a power cut while the question is open" with scenarios 
   })
 }
 
-test "a text that can't be kept is printed" with scenarios {
-  in_project([bad], () => {
+test "a text that can't be kept is printed, and stays as an unfinished edit" with scenarios {
+  text = each(good, bad)
+  in_project([text], () => {
     write_file("editor-waits", "")
     process = start_command("dh1")
     wait_for(1s, () => read_file("shown-1") is not none)
     write_file("dh1.draft", "someone else's")
     expect process.wait_for_exit(1h) == 2
-    expect process.stdout() == bad
+    expect process.stdout() == text
     expect process.stderr().contains("can't keep the draft")
     expect read_file("dh1.draft") == "someone else's"
+    expect read_file("dh1") == first
+
+    notice = run_command("dh1").stderr.lines()[0]
+    file = notice.strip_prefix("An unfinished edit of dh1 is in ")?.strip_suffix(".")
+    expect read_file(file else panic("unexpected: {notice}")) == text
   })
 }
 
@@ -394,7 +400,13 @@ test "however two runs take turns at the disk, neither loses its line or saves a
     simulate(only: [], () => {
       runs = lines.map(line => start_command("APPEND={line} dh1", piped_input: []))
       for run in runs { expect run.wait_for_exit(1h) is some(0..=2) }
-      expect not left_in(".").any(name => name.contains("unfinished"))
+
+      // A run leaves its copy just when it has had to print its text.
+      printed = runs.map(run => run.stdout()).filter(output => output.starts_with(first))
+      left = left_in(".").filter(name => name.contains("unfinished"))
+      expect left.filter(name => name.ends_with(".txt")).filter_map(read_file).sorted()
+        == printed.sorted()
+      expect left.count(name => not name.has('/')) == printed.size
 
       saved = read_file("dh1") else panic("the hole is gone")
       expect saved.starts_with(first) and not saved.contains("?")
@@ -610,11 +622,10 @@ test "wherever a run is killed or its disk fails, what was saved in the editor c
     write_file("holes/dh3", first)
     if is_failing { write_file("editor-fails", "") }
     simulate(() => {
-      ended = run_command("holes/dh3")
+      _ = run_command("holes/dh3")
       if read_file("editor-has-saved") is none { return }
 
-      // It's only printed if the draft can't be written.
-      expect ended.stdout == text or left_in("holes").any(name => {
+      expect left_in("holes").any(name => {
         not file_trees.is_unfinished(name) and (read_file("holes/{name}") else "").ends_with(text)
       })
     })
