@@ -31,7 +31,7 @@ pub spec fn is_interval(line: Str) -> Bool {
   not is_damaged(line)
     and not content(line).starts_with("#")
     and not content(line).starts_with("!! ")
-    and content(line).parts('|').size == 6
+    and 6 <= content(line).parts('|').size <= 7
 }
 
 pub fn read_line(line: Str) -> Line {
@@ -70,10 +70,12 @@ pub fn read_line(line: Str) -> Line {
   }
 
   fields = text.split('|').list().map(names.single_spaced)
-  [top, base, rock, color, size, class] =
-    fields else return :unreadable("expected 6 fields ({columns}), but found {fields.size}")
-
-  :interval(Description { top, base, rock, color, size, class })
+  match fields {
+    // A remark can't hold a |, or two lines that were joined could hide an interval in one.
+    [top, base, rock, color, size, class] | [top, base, rock, color, size, class, _] =>
+      :interval(Description { top, base, rock, color, size, class })
+    else => :unreadable("expected 6 or 7 fields ({columns} | remark), but found {fields.size}")
+  }
 }
 
 pub spec fn goes_down(description: Description) -> Bool {

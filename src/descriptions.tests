@@ -50,9 +50,29 @@ test "a size is a number above zero" {
     == ["size \"\" should be a number such as 0.25"]
 }
 
-test "a line has six fields" {
-  expect errors_in("0 | 1 | sandstone | N5 | 2") == ["expected 6 fields ({columns}), but found 5"]
-  expect errors_in("0|1|sandstone|N5|2|granule|") == ["expected 6 fields ({columns}), but found 7"]
+fn wrong_count(found: Int) -> Text {
+  "expected 6 or 7 fields (top | base | rock | color | size in mm | grain class | remark), "
+    + "but found {found}"
+}
+
+test "a line has six fields, or seven with a remark" {
+  remark = each("", " ", " mottled, box #2", "!! 0.2-0.1 \"?\"")
+  expect errors_in("0|1|sandstone|N5|2|granule|{remark}") == []
+  expect errors_in("0|1|sandstone|N5|2|{remark}|granule").size == 1
+  expect errors_in("0|1|sandstone|N5|2|granule|{remark}|") == [wrong_count(8)]
+  expect errors_in("0 | 1 | sandstone | N5 | 2") == [wrong_count(5)]
+}
+
+const good_lines: List<Text> = [
+  "0 | 1 | sandstone | N5 | 2 | granule",
+  "0 | 1 | sandstone | N5 | 2 | granule |",
+  "0 | 1 | sandstone | N5 | 2 | granule | wet",
+]
+
+test "two lines that were joined are never taken for one" {
+  upper = each(good_lines)
+  expect errors_in(upper) == []
+  expect read_line(upper + each("", " ") + each(good_lines)) is :unreadable(_)
 }
 
 test "damaged text is an error even in a comment" {

@@ -45,7 +45,8 @@ test "a marker has each of its line's errors, and quotes none of its fields" {
       "overlap: the interval above ends at 2; the base should be a depth such as 12.5; "
         + "the size should be above zero",
       "the top should be a depth such as 12.5; the size should be a number such as 0.25",
-      "expected 6 fields (top | base | rock | color | size in mm | grain class), but found 2",
+      "expected 6 or 7 fields (top | base | rock | color | size in mm | grain class | remark), "
+        + "but found 2",
     ]
 }
 
