@@ -84,6 +84,10 @@ pub spec fn goes_down(description: Description) -> Bool {
     and numbers.is_less(top, base)
 }
 
+pub spec fn has_right_colors(description: Description) -> Bool {
+  every color in description.color.parts(',') { colors.is_on_chart(color.trim()) }
+}
+
 pub spec fn has_right_class(description: Description) -> Bool {
   Number.parse(description.size) is some(size)
     and size.numerator.value() > 0
@@ -93,7 +97,7 @@ pub spec fn has_right_class(description: Description) -> Bool {
 pub spec fn is_valid(description: Description, rocks: RockList) -> Bool {
   goes_down(description)
     and rocks.has(description.rock)
-    and colors.is_on_chart(description.color)
+    and has_right_colors(description)
     and has_right_class(description)
 }
 
@@ -106,7 +110,7 @@ pub fn Description.errors(self, rocks: RockList) -> List<Fault> {
     errors.push(field_error("rock", @rock, "isn't on the project's list"))
   }
 
-  _ = colors.parse(@color) catch e { errors.push(field_error("color", @color, e.reason)) }
+  if @color_error() is some(error) { errors.push(error) }
   if @grain_error() is some(error) { errors.push(error) }
   errors
 }
@@ -137,6 +141,18 @@ fn Description.depth_errors(self) -> List<Fault> {
   }
 
   errors
+}
+
+// Mottled rock has several colors, and only the first that's wrong is reported.
+fn Description.color_error(self) -> Fault? {
+  claim (result is none) == has_right_colors(self)
+
+  for written in @color.split(',').list() {
+    color = written.trim()
+    _ = colors.parse(color) catch e { return field_error("color", color, e.reason) }
+  }
+
+  none
 }
 
 fn Description.grain_error(self) -> Fault? {

@@ -44,6 +44,20 @@ test "an interval has a thickness" {
     == ["base 2 should be deeper than top {top}"]
 }
 
+fn color_errors(color: Str) -> List<Text> { errors_in("0 | 1 | sandstone | {color} | 2 | granule") }
+
+test "mottled rock has several colors, with commas between them" {
+  comma = each(",", ", ", " ,", "\t,\u{a0} ")
+  expect color_errors("5Y 5/1{comma}10YR 5/6{comma}N 4/") == []
+}
+
+test "the first wrong color is quoted alone, and an empty one is wrong" {
+  expect color_errors(each("5Y 5/1,10YR 5/9, 3Y 5/1", "10YR 5/9 , N5", "N5, N5, 10YR 5/9"))
+    == ["color \"10YR 5/9\" needs a whole chroma from 1 to 8"]
+  expect color_errors(each("N5,", ",N5", "N5, ,N4", ",", ""))
+    == ["color \"\" should be written like 10YR 5/3 or N 5/"]
+}
+
 test "a size is a number above zero" {
   expect errors_in("0 | 1 | siltstone | N5 | 0.0 | clay") == ["size 0.0 should be above zero"]
   expect errors_in("0 | 1 | siltstone | N5 | | clay")
