@@ -2,7 +2,7 @@
 import unicode
 import ./colors
 import ./faults { Fault }
-import ./grains
+import ./grains { Span }
 import ./markers
 import ./names { RockList }
 import ./numbers { Number }
@@ -89,9 +89,17 @@ pub spec fn has_right_colors(description: Description) -> Bool {
 }
 
 pub spec fn has_right_class(description: Description) -> Bool {
-  Number.parse(description.size) is some(size)
-    and size.numerator.value() > 0
-    and grains.is_in_class(size, names.key(description.class))
+  (first, second) = description.size.cut('-')
+  low = Number.parse(first.trim()) else return false
+  class = names.key(description.class)
+  low.numerator.value() > 0
+    and if second is some(end) {
+      Number.parse(end.trim()) is some(high)
+        and numbers.is_less(low, high)
+        and grains.is_range_name(low, high, class)
+    } else {
+      grains.is_in_class(:at(low), class)
+    }
 }
 
 pub spec fn is_valid(description: Description, rocks: RockList) -> Bool {
@@ -158,19 +166,39 @@ fn Description.color_error(self) -> Fault? {
 fn Description.grain_error(self) -> Fault? {
   claim (result is none) == has_right_class(self)
 
-  size =
-    Number.parse(@size) else return field_error("size", @size, "should be a number such as 0.25")
-  if size.is_zero() {
-    return Fault {
-      message: "size {@size} should be above zero",
+  classes = classify_size(@size) catch fault { return fault }
+  if classes.is_named(names.key(@class)) { return none }
+  Fault {
+    message: "{@size} mm is {classes.label()}, not \"{@class}\"",
+    marker: "this size is {classes.label()}",
+  }
+}
+
+// Reads one size, or a range such as 0.15-0.4.
+fn classify_size(written: Str) -> Span fails Fault {
+  (first, second) = written.cut('-')
+  low = parse_end(first, written)
+  high: Number? = if second is some(end) { parse_end(end, written) } else { none }
+  if low.is_zero() or high?.is_zero() == true {
+    fail Fault {
+      message: "size {written} should be above zero",
       marker: "the size should be above zero",
     }
   }
 
-  class = grains.classify(size)
-  if class.is_named(names.key(@class)) { return none }
-  Fault {
-    message: "{@size} mm is {class.label}, not \"{@class}\"",
-    marker: "this size is {class.label}",
+  if high is some(limit) {
+    if low.compare(limit) != :less {
+      fail field_error("size", written, "should go from small to large")
+    }
+
+    return grains.classify_range(low, limit)
   }
+
+  class = grains.classify(low)
+  Span { finest: class, coarsest: class }
+}
+
+fn parse_end(end: Str, whole_size: Str) -> Number fails Fault {
+  Number.parse(end.trim())
+    else fail field_error("size", whole_size, "should be a number such as 0.25")
 }

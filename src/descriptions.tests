@@ -64,6 +64,57 @@ test "a size is a number above zero" {
     == ["size \"\" should be a number such as 0.25"]
 }
 
+fn grain_errors(size: Str, class: Str) -> List<Text> {
+  errors_in("0 | 1 | sandstone | N5 | {size} | {class}")
+}
+
+// A size, the names that pass, starting with the one that errors use, and some that don't.
+const ranges: List<(Text, List<Text>, List<Text>)> = [
+  ("0.125-0.25", ["fine sand"], ["fine to medium sand", "fine to fine sand"]),
+  (
+    "0.125-0.25000000000000000001",
+    ["fine to medium sand", "Fine Sand to Medium Sand"],
+    ["fine sand", "medium to fine sand"],
+  ),
+  ("0.24999999999999999999-0.5", ["fine to medium sand"], ["medium sand", "fine to coarse sand"]),
+  ("64-256", ["cobble"], ["cobble to boulder", "cobble to cobble"]),
+  ("2 -30", ["granule to pebble", "granule  TO pebble"], ["granule-pebble", "granule to", ""]),
+  ("0.002- 0.02", ["clay to medium silt", "clay to silt"], ["silt"]),
+  (
+    "0.05-0.1",
+    ["coarse silt to very fine sand", "silt to very fine sand"],
+    ["coarse to very fine sand"],
+  ),
+  (
+    "0.01 - 0.05",
+    ["fine to coarse silt", "fine silt to coarse silt", "silt"],
+    ["silt to silt", "fine silt to silt", "silt to coarse silt", "fine to silt"],
+  ),
+  ("0.2", ["fine sand"], ["fine to medium sand", "fine sand to fine sand"]),
+]
+
+test "a range is named by its finest and coarsest classes" {
+  (size, passing, refused) = each(ranges)
+  for class in passing { expect grain_errors(size, class) == [] }
+  for class in refused {
+    expect grain_errors(size, class) == ["{size} mm is {passing[0]}, not \"{class}\""]
+  }
+}
+
+test "a range's ends are numbers, above zero, and go from small to large" {
+  for size in ["0.2-", "-0.2", "0.1-0.2-0.3", "0.1--0.2", "0-x", "0.1\u{2013}0.2"] {
+    expect grain_errors(size, "clay") == ["size \"{size}\" should be a number such as 0.25"]
+  }
+
+  for size in ["0-0.004", "0.4 - 0", "0-0"] {
+    expect grain_errors(size, "clay") == ["size {size} should be above zero"]
+  }
+
+  for size in ["0.2-0.20", "0.4-0.15"] {
+    expect grain_errors(size, "fine sand") == ["size \"{size}\" should go from small to large"]
+  }
+}
+
 fn wrong_count(found: Int) -> Text {
   "expected 6 or 7 fields (top | base | rock | color | size in mm | grain class | remark), "
     + "but found {found}"

@@ -22,13 +22,19 @@ pub table GrainClass | label: Str         | max_phi: Phi? {
   clay               | "clay"             | none
 }
 
-// Whether the size is at least numerator / denominator mm.
-spec fn reaches(size: Number, numerator: Int, denominator: Int) -> Bool {
-  size.numerator.value() * denominator >= numerator * size.denominator.value()
+// A size, or the sizes just below one, which are where a range stops.
+pub spec type Place = at(Number) | just_below(Number)
+
+// Whether that's at least numerator / denominator mm.
+spec fn reaches(place: Place, numerator: Int, denominator: Int) -> Bool {
+  match place {
+    :at(size) => size.numerator.value() * denominator >= numerator * size.denominator.value()
+    :just_below(size) => size.numerator.value() * denominator > numerator * size.denominator.value()
+  }
 }
 
 // The scale as it's published, by name and in millimetres. It shares nothing with the table.
-pub spec fn is_in_class(size: Number, name: [u8]) -> Bool {
+pub spec fn is_in_class(size: Place, name: [u8]) -> Bool {
   (name == "boulder" and reaches(size, 256, 1))
     or (name == "cobble" and reaches(size, 64, 1) and not reaches(size, 256, 1))
     or (name == "pebble" and reaches(size, 4, 1) and not reaches(size, 64, 1))
@@ -46,18 +52,35 @@ pub spec fn is_in_class(size: Number, name: [u8]) -> Bool {
     or (name == "clay" and not reaches(size, 1, 256))
 }
 
-fn is_within_phi(size: Number, phi: Phi) -> Bool {
-  claim result == reaches(size, 1 << (8 - phi), 256)
+fn boundary(phi: Phi) -> Number { Number.ratio(u64(1 << (8 - phi)), 256) }
 
-  size.compare(Number.ratio(u64(1 << (8 - phi)), 256)) != :less
+fn is_within_phi(size: Number, phi: Phi) -> Bool {
+  claim result == reaches(:at(size), 1 << (8 - phi), 256)
+
+  size.compare(boundary(phi)) != :less
+}
+
+fn is_beyond_phi(size: Number, phi: Phi) -> Bool {
+  claim result == reaches(:just_below(size), 1 << (8 - phi), 256)
+
+  size.compare(boundary(phi)) == :greater
 }
 
 pub fn classify(size: Number) -> GrainClass {
   // The label is what an error tells the geologist to write, so it has to be right and unambiguous.
-  claim is_in_class(size, result.label) and result.label != "silt"
-  claim every name: Text { result.is_named(name) == is_in_class(size, name) }
+  claim is_in_class(:at(size), result.label) and result.label != "silt"
+  claim every name: Text { result.is_named(name) == is_in_class(:at(size), name) }
 
   GrainClass.all.first_where(class => class.max_phi is some(phi) and is_within_phi(size, phi))
+    else :clay
+}
+
+fn classify_just_below(limit: Number) -> GrainClass {
+  claim every name: Text {
+    result.is_named(name) == is_in_class(:just_below(limit), name)
+  }
+
+  GrainClass.all.first_where(class => class.max_phi is some(phi) and is_beyond_phi(limit, phi))
     else :clay
 }
 
@@ -71,4 +94,68 @@ pub proof fn classes_follow_size(finer: Number, coarser: Number) {
 pub fn GrainClass.is_named(self, name: Str) -> Bool {
   name == @label
     or (name == "silt" and self is :coarse_silt | :medium_silt | :fine_silt | :very_fine_silt)
+}
+
+// The classes at the two ends of a range. They're the same for a single size.
+pub data Span { finest: GrainClass, coarsest: GrainClass }
+
+pub spec fn is_range_name(low: Number, high: Number, name: [u8]) -> Bool {
+  (start, end) = (Place.at(low), Place.just_below(high))
+  if is_in_class(start, name) and is_in_class(end, name) { return true }
+
+  (first, some(last)) = name.cut_bytes(" to ") else return false
+  is_in_class(end, last)
+    and not is_in_class(start, last)
+    and not is_in_class(end, first)
+    and (is_in_class(start, first)
+      or (last.ends_with(" sand") and is_in_class(start, first + " sand"))
+      or (last.ends_with(" silt") and is_in_class(start, first + " silt")))
+}
+
+// As on a grain card, a range runs from `low` up to, but not including, `high`.
+pub fn classify_range(low: Number, high: Number) -> Span {
+  claim every name: Text { result.is_named(name) == is_range_name(low, high, name) }
+
+  Span { finest: classify(low), coarsest: classify_just_below(high) }
+}
+
+// No grain of a range is outside its two classes.
+pub proof fn range_is_covered(low: Number, size: Number, high: Number) {
+  require not numbers.is_less(size, low), numbers.is_less(size, high)
+  claim Int(classify_range(low, high).coarsest) <= Int(classify(size))
+  claim Int(classify(size)) <= Int(classify_range(low, high).finest)
+}
+
+// And it has a grain of each.
+pub proof fn range_is_filled(low: Number, high: Number) {
+  require numbers.is_less(low, high)
+  claim classify(low) == classify_range(low, high).finest
+  claim any size: Number {
+    not numbers.is_less(size, low)
+      and numbers.is_less(size, high)
+      and classify(size) == classify_range(low, high).coarsest
+  }
+}
+
+pub fn Span.label(self) -> Text {
+  if @finest == @coarsest { @finest.label } else { "{@short_start()} to {@coarsest.label}" }
+}
+
+// The finest class, without "sand" or "silt" if the coarsest ends with that too.
+fn Span.short_start(self) -> Str {
+  if @coarsest.label.ends_with(" sand") { return @finest.label.trim_suffix(" sand") }
+  if @coarsest.label.ends_with(" silt") { return @finest.label.trim_suffix(" silt") }
+  @finest.label
+}
+
+// A name that fits both ends is given alone, so "cobble to cobble" and "fine silt to silt" are
+// wrong.
+pub fn Span.is_named(self, name: Str) -> Bool {
+  if @finest.is_named(name) and @coarsest.is_named(name) { return true }
+
+  (first, some(last)) = name.cut_text(" to ") else return false
+  (@finest.is_named(first) or first == @short_start())
+    and @coarsest.is_named(last)
+    and not @coarsest.is_named(first)
+    and not @finest.is_named(last)
 }

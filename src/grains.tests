@@ -40,3 +40,48 @@ test "only silt has a second name" {
   expect class.is_named("silt") == class.label.ends_with(" silt")
   expect not class.is_named(each("sand", "gravel", ""))
 }
+
+fn range_of(low: Str, high: Str) -> Span? {
+  classify_range(try Number.parse(low), try Number.parse(high))
+}
+
+test "a range has the boundary that it starts on, but not the one that it ends on" {
+  for (size, below, coarser, finer) in boundaries {
+    above = size + if size.has('.') { "000000000000000000001" } else { ".000000000000000000001" }
+    expect range_of(below, size)?.label() == finer
+    expect range_of(size, above)?.label() == coarser
+    expect range_of(below, above)?.is_named("{finer} to {coarser}") == true
+  }
+}
+
+// Every name that a range may have, written out. The first is the one that errors use.
+fn names_of(finest: Str, coarsest: Str) -> List<Text> {
+  var names: List<Text> = [if finest == coarsest { finest } else { "{finest} to {coarsest}" }]
+  (grade, word) = finest.cut_last(' ')
+  if finest != coarsest and word is not none and word == coarsest.cut_last(' ').1 {
+    names.insert(0, "{grade} to {coarsest}")
+  }
+
+  match (finest.ends_with("silt"), coarsest.ends_with("silt")) {
+    (true, true) => names.push("silt")
+    (true, false) => names.push("silt to {coarsest}")
+    (false, true) => names.push("{finest} to silt")
+    (false, false) => {}
+  }
+
+  names
+}
+
+test "each pair of classes answers to just its own names" {
+  words = GrainClass.all.map(class => Text(class.label))
+    + ["silt", "sand", "very fine", "fine", "medium", "coarse", "very coarse", ""]
+  candidates = words + words.flat_map(first => words.map(last => "{first} to {last}"))
+  for index, finest in GrainClass.all {
+    for coarsest in GrainClass.all[..=index] {
+      span = Span { finest, coarsest }
+      names = names_of(finest.label, coarsest.label)
+      expect span.label() == names[0]
+      expect candidates.filter(name => span.is_named(name)).sorted() == names.sorted()
+    }
+  }
+}

@@ -147,8 +147,11 @@ table Slip     | column: Size | wrong: Str {
   color_value  | 3            | "N 11/"
   color_chroma | 3            | "5Y 5/9"
   color_tint   | 3            | "N 4/2"
+  mottled      | 3            | "N3, 5Y 5/9"
   size         | 4            | "0,002"
   zero_size    | 4            | "0.000"
+  reversed     | 4            | "0.003-0.001"
+  other_range  | 4            | "0.3-7"
   other_size   | 4            | "77"
   class        | 5            | "caly"
 }
