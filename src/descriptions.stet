@@ -102,11 +102,18 @@ pub spec fn has_right_class(description: Description) -> Bool {
     }
 }
 
+pub spec fn has_right_grains(description: Description, rocks: RockList) -> Bool {
+  has_right_class(description)
+    or (description.size == "-"
+      and description.class == "-"
+      and rocks.is_size_optional(description.rock))
+}
+
 pub spec fn is_valid(description: Description, rocks: RockList) -> Bool {
   goes_down(description)
     and rocks.has(description.rock)
     and has_right_colors(description)
-    and has_right_class(description)
+    and has_right_grains(description, rocks)
 }
 
 // Says all that's wrong with the description, in the order of its fields.
@@ -114,14 +121,22 @@ pub fn Description.errors(self, rocks: RockList) -> List<Fault> {
   claim result.is_empty() == is_valid(self, rocks)
 
   var errors = @depth_errors()
-  if not rocks.has(@rock) {
+  is_listed = rocks.has(@rock)
+  if not is_listed {
     errors.push(field_error("rock", @rock, "isn't on the project's list"))
   }
 
   if @color_error() is some(error) { errors.push(error) }
-  if @grain_error() is some(error) { errors.push(error) }
+  if @has_grains() {
+    if @grain_error() is some(error) { errors.push(error) }
+  } else if is_listed and not rocks.is_size_optional(@rock) {
+    errors.push(field_error("rock", @rock, "needs a size and a class"))
+  }
+
   errors
 }
+
+fn Description.has_grains(self) -> Bool { @size != "-" or @class != "-" }
 
 fn field_error(field: Str, written: Str, reason: Str) -> Fault {
   Fault { message: "{field} \"{written}\" {reason}", marker: "the {field} {reason}" }

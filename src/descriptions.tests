@@ -1,8 +1,10 @@
+const rock_names = "sandstone\nsiltstone\ncoal | size optional"
+
 fn errors_in(line: Str) -> List<Text> {
   match read_line(line) {
     :note => []
     :interval(description) =>
-      description.errors(RockList.parse("sandstone\nsiltstone")).map(error => error.message)
+      description.errors(RockList.parse(rock_names)).map(error => error.message)
     :unreadable(reason) => [reason]
   }
 }
@@ -113,6 +115,22 @@ test "a range's ends are numbers, above zero, and go from small to large" {
   for size in ["0.2-0.20", "0.4-0.15"] {
     expect grain_errors(size, "fine sand") == ["size \"{size}\" should go from small to large"]
   }
+}
+
+test "a rock whose size is optional has two dashes, or else a size and a class as usual" {
+  expect errors_in("0 | 1 | Coal | N1 | {each("- | -", "0.002 | clay")}") == []
+  expect errors_in("0 | 1 | coal | N1 | 0.25 | -") == ["0.25 mm is medium sand, not \"-\""]
+  expect errors_in("0 | 1 | coal | N1 | - | {each("clay", "")}")
+    == ["size \"-\" should be a number such as 0.25"]
+  expect errors_in("0 | 1 | coal | N1 | |") == ["size \"\" should be a number such as 0.25"]
+  expect errors_in("0 | 1 | coal | - | - | -")
+    == ["color \"-\" should be written like 10YR 5/3 or N 5/"]
+}
+
+test "two dashes are one error on another listed rock, and none on an unlisted one" {
+  expect errors_in("0 | 1 | Siltstone | N1 | - | -")
+    == ["rock \"Siltstone\" needs a size and a class"]
+  expect errors_in("0 | 1 | caol | N1 | - | -") == ["rock \"caol\" isn't on the project's list"]
 }
 
 fn wrong_count(found: Int) -> Text {

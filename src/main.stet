@@ -25,7 +25,9 @@ spec fn is_project_list(rocks: RockList) -> Bool {
   last cli.read<Options> returned options
     and last io.read_text(path, _) returned list
     and path == (if options.rocks is some(file) { file.path() } else { default_rocks })
-    and identical(rocks, RockList.parse(list))
+    and last RockList.parse(parsed) returned found
+    and parsed == list
+    and identical(rocks, found)
 }
 
 spec fn has_passed(text: Str) -> Bool {
@@ -305,7 +307,12 @@ fn read_rocks(path: Path) -> RockList {
     fail Stop { message: "can't read the project's rock names: {e.unquoted()}" }
   }
 
-  rocks = RockList.parse(text)
+  rocks = RockList.parse(text) catch e {
+    fail Stop {
+      message: "{path.display()}, line {e.line_number}: a | is only for \"NAME | size optional\"",
+    }
+  }
+
   if rocks.is_empty() { fail Stop { message: "{path.display()} has no rock names" } }
   rocks
 }

@@ -512,6 +512,22 @@ test "--rocks names another list" with scenarios {
   })
 }
 
+const core_rocks = "sandstone\nsiltstone\nshale\nconglomerate\ncoal | size optional\n"
+
+test "the list may make a size optional, and any other | in it stops the run" with scenarios {
+  text = "0 | 1 | shale | N5 | - | -\n"
+  in_project([text], () => {
+    write_file("rocks.txt", core_rocks + each("basalt | no size", "| size optional"))
+    expect run_command("dh1")
+      == stopped("rocks.txt, line 6: a | is only for \"NAME | size optional\"")
+    expect read_file("shown-1") is none
+
+    write_file("rocks.txt", core_rocks + "Shale|SIZE  optional")
+    expect run_command("dh1") == CommandResult { stdout: "No errors. Saved dh1.\n" }
+    expect read_file("dh1") == text
+  })
+}
+
 test "the editor isn't opened without rock names or a readable hole" with scenarios {
   in_project([], () => {
     write_file("empty", "# none yet\n")
