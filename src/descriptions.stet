@@ -27,11 +27,19 @@ pub spec fn is_note(line: Str) -> Bool {
   not is_damaged(line) and (content(line) == "" or content(line)[0] == '#')
 }
 
+// Lost core may leave out its last three columns, which then read as dashes.
+spec fn column_words(line: Str, column: Int) -> Text {
+  fields = content(line).parts('|')
+  if 0 <= column < fields.size { names.single_spaced(fields[column]) } else { "-" }
+}
+
 pub spec fn is_interval(line: Str) -> Bool {
+  fields = content(line).parts('|')
   not is_damaged(line)
     and not content(line).starts_with("#")
     and not content(line).starts_with("!! ")
-    and 6 <= content(line).parts('|').size <= 7
+    and (6 <= fields.size <= 7
+      or (fields.size == 3 and names.key(column_words(line, 2)) == "lost core"))
 }
 
 pub fn read_line(line: Str) -> Line {
@@ -48,7 +56,7 @@ pub fn read_line(line: Str) -> Line {
       found.size,
       found.class,
     ] {
-      field == names.single_spaced(content(line).parts('|')[column])
+      field == column_words(line, column)
     }
   }
 
@@ -74,9 +82,13 @@ pub fn read_line(line: Str) -> Line {
     // A remark can't hold a |, or two lines that were joined could hide an interval in one.
     [top, base, rock, color, size, class] | [top, base, rock, color, size, class, _] =>
       :interval(Description { top, base, rock, color, size, class })
+    [top, base, rock] if is_lost_core(rock) =>
+      :interval(Description { top, base, rock, color: "-", size: "-", class: "-" })
     else => :unreadable("expected 6 or 7 fields ({columns} | remark), but found {fields.size}")
   }
 }
+
+pub fn is_lost_core(rock: Str) -> Bool { names.key(rock) == "lost core" }
 
 pub spec fn goes_down(description: Description) -> Bool {
   Number.parse(description.top) is some(top)
@@ -111,9 +123,32 @@ pub spec fn has_right_grains(description: Description, rocks: RockList) -> Bool 
 
 pub spec fn is_valid(description: Description, rocks: RockList) -> Bool {
   goes_down(description)
-    and rocks.has(description.rock)
-    and has_right_colors(description)
-    and has_right_grains(description, rocks)
+    and if names.key(description.rock) == "lost core" {
+      description.color == "-" and description.size == "-" and description.class == "-"
+    } else {
+      rocks.has(description.rock)
+        and has_right_colors(description)
+        and has_right_grains(description, rocks)
+    }
+}
+
+// Only lost core passes without a color, and only that or a rock whose size is optional passes
+// without a size.
+pub proof fn nothing_is_left_out(description: Description, rocks: RockList) {
+  require description.errors(rocks).is_empty(), names.key(description.rock) != "lost core"
+  claim any byte in description.color { '1' <= byte <= '9' }
+  claim rocks.is_size_optional(description.rock)
+    or any byte in description.size { '0' <= byte <= '9' }
+}
+
+// An interval that was right when it had to have one color and one size is still right.
+pub proof fn plain_interval_passes(description: Description, rocks: RockList) {
+  require goes_down(description), rocks.has(description.rock)
+  require names.key(description.rock) != "lost core", colors.is_on_chart(description.color)
+  require Number.parse(description.size) is some(size)
+    and size.numerator.value() > 0
+    and grains.is_in_class(:at(size), names.key(description.class))
+  claim description.errors(rocks).is_empty()
 }
 
 // Says all that's wrong with the description, in the order of its fields.
@@ -121,6 +156,15 @@ pub fn Description.errors(self, rocks: RockList) -> List<Fault> {
   claim result.is_empty() == is_valid(self, rocks)
 
   var errors = @depth_errors()
+  if is_lost_core(@rock) {
+    if @color != "-" or @has_grains() {
+      reason = "a lost interval needs a dash for its color, size and class"
+      errors.push(Fault { message: reason, marker: reason })
+    }
+
+    return errors
+  }
+
   is_listed = rocks.has(@rock)
   if not is_listed {
     errors.push(field_error("rock", @rock, "isn't on the project's list"))

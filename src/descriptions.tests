@@ -133,6 +133,27 @@ test "two dashes are one error on another listed rock, and none on an unlisted o
   expect errors_in("0 | 1 | caol | N1 | - | -") == ["rock \"caol\" isn't on the project's list"]
 }
 
+test "lost core needn't be on the list, and has three dashes or none" {
+  name = each("lost core", "Lost  Core", "LOST\u{a0}CORE")
+  rest = each("", " | - | - | -", "|-|-|-|", " | - | - | - | washed out")
+  expect errors_in("8.4 | 8.7 | {name}{rest}") == []
+  expect errors_in("8.7 | 8.4 | {name}{rest}") == ["base 8.4 should be deeper than top 8.7"]
+}
+
+test "anything but a dash on lost core is one error, whatever the list says" {
+  rocks = RockList.parse(each("shale", "lost core", "lost core | size optional"))
+  rest = each("N5|-|-", "-|2|-", "-|-|clay", "|-|-", "-||-", "-|-|", "||", "N5|2|granule", "-|-|--")
+  :interval(description) = read_line("0 | 1 | lost core | {rest}") else panic("unreadable")
+  expect description.errors(rocks).map(error => error.message)
+    == ["a lost interval needs a dash for its color, size and class"]
+}
+
+test "only lost core may have three fields, and it can't have four or five" {
+  expect errors_in("0 | 1 | {each("sandstone", "coal", "lostcore", "")}") == [wrong_count(3)]
+  expect errors_in("0 | 1 | lost core | {each("washed out", "")}") == [wrong_count(4)]
+  expect errors_in("0 | 1 | lost core | - | -") == [wrong_count(5)]
+}
+
 fn wrong_count(found: Int) -> Text {
   "expected 6 or 7 fields (top | base | rock | color | size in mm | grain class | remark), "
     + "but found {found}"
@@ -147,6 +168,8 @@ test "a line has six fields, or seven with a remark" {
 }
 
 const good_lines: List<Text> = [
+  "0 | 1 | lost core",
+  "0 | 1 | lost core | - | - | - | washed out",
   "0 | 1 | sandstone | N5 | 2 | granule",
   "0 | 1 | sandstone | N5 | 2 | granule |",
   "0 | 1 | sandstone | N5 | 2 | granule | wet",

@@ -21,6 +21,14 @@ test "intervals that are out of order or repeated overlap" {
   expect faults_in([sand("1", "2"), sand(each("0", "1"), "2")])[0].starts_with("2: overlap")
 }
 
+test "lost core has to meet the intervals above and below it" {
+  expect faults_in([sand("0", "1"), "1 | 2 | lost core", sand("2", "3")]) == []
+  expect faults_in([sand("0", "1"), "1.1 | 2 | lost core", sand("1.9", "3")]) == [
+    "2: gap: starts at 1.1, but the interval above ends at 1",
+    "3: overlap: starts at 1.9, but the interval above ends at 2",
+  ]
+}
+
 test "a line's errors are joined in one fault" {
   expect faults_in([sand("0", "1"), sand("3", "2")])
     == ["2: gap: starts at 3, but the interval above ends at 1; base 2 should be deeper than top 3"]

@@ -514,6 +514,47 @@ test "--rocks names another list" with scenarios {
 
 const core_rocks = "sandstone\nsiltstone\nshale\nconglomerate\ncoal | size optional\n"
 
+test "each new form has its own error, and a marker that quotes nothing" with scenarios {
+  text = """
+    0 | 1 | sandstone | N5 | 0.15-0.4 | fine sand
+    1 | 2 | sandstone | 5Y 5/1,10YR 5/9, 3Y 5/1 | 0.4-0.15 | fine sand
+    2 | 3 | shale | - | - | -
+    3 | 4 | caol | N1 | - | -
+    4.5 | 5 | lost core | N5 | - | -
+    5 | 6 | coal | N1 | 0.25 | -
+    6 | 7 | shale
+    """
+  wrong_count = "expected 6 or 7 fields "
+    + "(top | base | rock | color | size in mm | grain class | remark), but found 3"
+  no_dashes = "a lost interval needs a dash for its color, size and class"
+  errors = """
+    line 1: 0.15-0.4 mm is fine to medium sand, not "fine sand"
+    line 2: color "10YR 5/9" needs a whole chroma from 1 to 8; size "0.4-0.15" should go from small to large
+    line 3: color "-" should be written like 10YR 5/3 or N 5/; rock "shale" needs a size and a class
+    line 4: rock "caol" isn't on the project's list
+    line 5: gap: starts at 4.5, but the interval above ends at 4; {no_dashes}
+    line 6: 0.25 mm is medium sand, not "-"
+    line 7: {wrong_count}
+    """
+  in_project([text], () => {
+    write_file("rocks.txt", core_rocks)
+    asked = errors + "\n" + question
+    expect run_command("dh1", input: "y\nn\n")
+      == CommandResult { exit_code: 1, stderr: asked + asked + kept }
+
+    expect read_file("dh1") == first
+    expect (read_file("shown-2") else "").lines().filter(line => line.starts_with("!!")) == [
+      "!! this size is fine to medium sand",
+      "!! the color needs a whole chroma from 1 to 8; the size should go from small to large",
+      "!! the color should be written like 10YR 5/3 or N 5/; the rock needs a size and a class",
+      "!! the rock isn't on the project's list",
+      "!! gap: the interval above ends at 4; {no_dashes}",
+      "!! this size is medium sand",
+      "!! {wrong_count}",
+    ]
+  })
+}
+
 test "the list may make a size optional, and any other | in it stops the run" with scenarios {
   text = "0 | 1 | shale | N5 | - | -\n"
   in_project([text], () => {
