@@ -56,13 +56,10 @@ pub spec fn is_faulty(lines: [Line], line_number: Int, rocks: RockList) -> Bool 
   }
 }
 
-pub fn check(text: Str, rocks: RockList) -> Faults {
-  claim result.is_empty() == is_valid(read_lines(text), rocks)
-  claim every number: Int {
-    result.has(number) == is_faulty(read_lines(text), number, rocks)
-  }
+pub fn check(lines: [Line], rocks: RockList) -> Faults {
+  claim result.is_empty() == is_valid(lines, rocks)
+  claim every number: Int { result.has(number) == is_faulty(lines, number, rocks) }
 
-  lines = read_lines(text)
   var faults = Map<Int, Fault>()
   var above: Description? = none
   for index, line in lines {

@@ -1,7 +1,7 @@
 fn sand(top: Str, base: Str) -> Text { "{top} | {base} | sand | 10YR 5/3 | 0.3 | medium sand" }
 
 fn faults_in(lines: [Text]) -> List<Text> {
-  check(lines.join("\n"), RockList.parse("sand"))
+  check(read_lines(lines.join("\n")), RockList.parse("sand"))
     .map((number, fault) => "{number}: {fault.message}")
 }
 
@@ -35,7 +35,8 @@ test "a line's errors are joined in one fault" {
 }
 
 fn markers_in(lines: [Text]) -> List<Text> {
-  check(lines.join("\n"), RockList.parse("sandstone\nshale")).map((_, fault) => fault.marker)
+  check(read_lines(lines.join("\n")), RockList.parse("sandstone\nshale"))
+    .map((_, fault) => fault.marker)
 }
 
 test "a marker has each of its line's errors, and quotes none of its fields" {
@@ -75,7 +76,7 @@ test "matches a model in whole centimetres" (steps: List<(Step, Step)>) {
     if thickness <= 0 or (index > 0 and shift != 0) { expected.push(index + 1) }
   }
 
-  expect check(lines.join("\n"), RockList.parse("sand")).keys() == expected
+  expect check(read_lines(lines.join("\n")), RockList.parse("sand")).keys() == expected
 }
 
 test "any text gets an answer" (text: Text) { _ = faults_in([text]) }

@@ -11,6 +11,7 @@ import ./logs
 import ./markers
 import ./names { RockList }
 import ./questions
+import ./recovery
 
 // Whether `text` is what the editor last gave back, less the markers that it was shown.
 spec fn is_latest_edit(text: [u8]) -> Bool {
@@ -30,11 +31,17 @@ spec fn is_project_list(rocks: RockList) -> Bool {
     and identical(rocks, found)
 }
 
-spec fn has_passed(text: Str) -> Bool {
-  last logs.check(checked, rocks) returned faults
-    and checked == text
-    and faults.is_empty()
+// Whether the latest check was of `text`, against the project's list.
+spec fn is_checked(text: [u8]) -> Bool {
+  last logs.read_lines(written) returned lines
+    and last logs.check(checked, rocks) returned _
+    and written == text
+    and checked == lines
     and is_project_list(rocks)
+}
+
+spec fn has_passed(text: Str) -> Bool {
+  is_checked(text) and last logs.check returned faults and faults.is_empty()
 }
 
 spec fn is_named_hole(hole: Hole) -> Bool {
@@ -65,10 +72,7 @@ claim before markers.mark(text, _) {
 // It's marked with its own faults, unless it's the hole's file.
 claim before markers.mark(text, faults) {
   if user.any_editor called or Hole.kept_draft returned some(_) {
-    last logs.check(checked, rocks) returned found
-      and checked == text
-      and identical(found, faults)
-      and is_project_list(rocks)
+    is_checked(text) and last logs.check returned found and identical(found, faults)
   } else {
     faults.is_empty()
   }
@@ -172,7 +176,9 @@ fn run(path: Path, folder: Path, rocks_path: Path) -> u8 {
       result == 1 and Hole.save never called and Hole.remove_draft never called
     } else {
       last Hole.open returned hole
-        and last logs.check(text, _) returned faults
+        and last logs.read_lines(text) returned lines
+        and last logs.check(checked, _) returned faults
+        and checked == lines
         and is_latest_edit(text)
         and if faults.is_empty() {
           result == 0 and (text == hole.original or Hole.save(_, text) returned _)
@@ -203,7 +209,7 @@ fn run(path: Path, folder: Path, rocks_path: Path) -> u8 {
   if kept_draft(hole) is some(draft) {
     io.print_error("Resuming the draft in {hole.draft_path.display()}.")
     text = draft
-    faults = logs.check(text, rocks)
+    faults = logs.check(logs.read_lines(text), rocks)
   }
 
   loop {
@@ -230,9 +236,11 @@ fn run(path: Path, folder: Path, rocks_path: Path) -> u8 {
     keep_draft(edit hole, text, copy_folder)
 
     // The list is read again, since the cure for an unknown rock may be to add it there.
-    faults = logs.check(text, read_rocks(rocks_path))
+    lines = logs.read_lines(text)
+    faults = logs.check(lines, read_rocks(rocks_path))
     if faults.is_empty() {
       finish(hole, text)
+      if recovery.report(lines) is some(report) { Console.print(report) }
       return 0
     }
 

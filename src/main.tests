@@ -514,6 +514,28 @@ test "--rocks names another list" with scenarios {
 
 const core_rocks = "sandstone\nsiltstone\nshale\nconglomerate\ncoal | size optional\n"
 
+test "a real hole is saved as it was typed, and each run on it gives its recovery" with scenarios {
+  text = """
+    0 | 3 | lost core
+    3 | 5.2 | sandstone | 10YR 6/4 | 0.15-0.4 | fine to medium sand
+    5.2 | 6.9 | siltstone | 5Y 5/1, 10YR 5/6 | 0.01 - 0.05 | silt | mottled, box #2
+    6.9 | 8.4 | coal | N 1/ | - | -
+    8.4 | 8.70 | Lost  Core | - | - | - | washed out
+    8.7 | 12.6 | conglomerate | 7.5YR 5/4 | 2-30 | granule to pebble |
+    12.6 | 19 | sandstone | 10YR 7/3 | 0.125-0.25 | fine sand
+    """
+  recovered = "Recovered 15.7 of 19 (82.6%).\n"
+  in_project([text], () => {
+    write_file("rocks.txt", core_rocks)
+    expect run_command("dh1.txt")
+      == CommandResult { stdout: "No errors. Saved dh1.txt.\n" + recovered }
+
+    expect read_file("dh1.txt") == text
+    expect run_command("dh1.txt")
+      == CommandResult { stdout: "No errors, and no changes to dh1.txt.\n" + recovered }
+  })
+}
+
 test "each new form has its own error, and a marker that quotes nothing" with scenarios {
   text = """
     0 | 1 | sandstone | N5 | 0.15-0.4 | fine sand

@@ -25,3 +25,20 @@ awk 'BEGIN {
   print " | fine sand"
 }' > precise
 "$PROGRAM" precise > /dev/null
+
+# Every other interval is lost, and the first of them is very thin.
+awk 'BEGIN {
+  for (i = 0; i < 100000; i++) nines = nines "9"
+  print "0." nines " | 1 | lost core"
+  for (i = 1; i < 100000; i += 2) {
+    print i " | " i ".5 | lost core"
+    print i ".5 | " i + 2 " | sandstone | N5, N6 | 0.15-0.4 | fine to medium sand | wet"
+  }
+}' > broken
+"$PROGRAM" broken > out
+awk 'BEGIN {
+  print "No errors, and no changes to broken."
+  printf "Recovered 75000 of 100000."
+  for (i = 1; i < 100000; i++) printf "0"
+  print "1 (74.9%)."
+}' | cmp - out
