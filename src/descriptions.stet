@@ -139,6 +139,11 @@ pub proof fn nothing_is_left_out(description: Description, rocks: RockList) {
   claim any byte in description.color { '1' <= byte <= '9' }
   claim rocks.is_size_optional(description.rock)
     or any byte in description.size { '0' <= byte <= '9' }
+
+  first = description.color.parts(',')[0]
+  prove colors.is_on_chart(first.trim())
+  colors.has_value(first.trim())
+  prove any byte in first { '1' <= byte <= '9' }
 }
 
 // An interval that was right when it had to have one color and one size is still right.
@@ -149,6 +154,13 @@ pub proof fn plain_interval_passes(description: Description, rocks: RockList) {
     and size.numerator.value() > 0
     and grains.is_in_class(:at(size), names.key(description.class))
   claim description.errors(rocks).is_empty()
+
+  colors.is_one_color(description.color)
+  prove description.color.parts(',') == [description.color.bytes]
+  prove has_right_colors(description)
+  prove not description.size.has('-')
+  prove description.size.trim() == description.size
+  prove has_right_class(description)
 }
 
 // Says all that's wrong with the description, in the order of its fields.

@@ -52,6 +52,12 @@ pub spec fn is_in_class(size: Place, name: [u8]) -> Bool {
     or (name == "clay" and not reaches(size, 1, 256))
 }
 
+// Whether that's in `class` or a coarser one.
+spec fn is_as_coarse(place: Place, class: GrainClass) -> Bool {
+  phi = class.max_phi else return true
+  reaches(place, 1 << (8 - phi), 256)
+}
+
 fn boundary(phi: Phi) -> Number { Number.ratio(u64(1 << (8 - phi)), 256) }
 
 fn is_within_phi(size: Number, phi: Phi) -> Bool {
@@ -70,6 +76,9 @@ pub fn classify(size: Number) -> GrainClass {
   // The label is what an error tells the geologist to write, so it has to be right and unambiguous.
   claim is_in_class(:at(size), result.label) and result.label != "silt"
   claim every name: Text { result.is_named(name) == is_in_class(:at(size), name) }
+  claim every class: GrainClass {
+    (Int(result) <= Int(class)) == is_as_coarse(:at(size), class)
+  }
 
   GrainClass.all.first_where(class => class.max_phi is some(phi) and is_within_phi(size, phi))
     else :clay
@@ -78,6 +87,10 @@ pub fn classify(size: Number) -> GrainClass {
 fn classify_just_below(limit: Number) -> GrainClass {
   claim every name: Text {
     result.is_named(name) == is_in_class(:just_below(limit), name)
+  }
+
+  claim every class: GrainClass {
+    (Int(result) <= Int(class)) == is_as_coarse(:just_below(limit), class)
   }
 
   GrainClass.all.first_where(class => class.max_phi is some(phi) and is_beyond_phi(limit, phi))
@@ -124,17 +137,37 @@ pub proof fn range_is_covered(low: Number, size: Number, high: Number) {
   require not numbers.is_less(size, low), numbers.is_less(size, high)
   claim Int(classify_range(low, high).coarsest) <= Int(classify(size))
   claim Int(classify(size)) <= Int(classify_range(low, high).finest)
+
+  coarseness_is_kept(low, size, high)
 }
 
-// And it has a grain of each.
+proof fn coarseness_is_kept(low: Number, size: Number, high: Number) {
+  require not numbers.is_less(size, low), numbers.is_less(size, high)
+  claim every class: GrainClass {
+    if is_as_coarse(:at(low), class) { is_as_coarse(:at(size), class) }
+  }
+
+  claim every class: GrainClass {
+    if is_as_coarse(:at(size), class) { is_as_coarse(:just_below(high), class) }
+  }
+}
+
+// And it has a grain of each: its first size, and the smallest of the coarser class.
 pub proof fn range_is_filled(low: Number, high: Number) {
   require numbers.is_less(low, high)
   claim classify(low) == classify_range(low, high).finest
-  claim any size: Number {
-    not numbers.is_less(size, low)
-      and numbers.is_less(size, high)
-      and classify(size) == classify_range(low, high).coarsest
-  }
+  claim classify(low) == classify_range(low, high).coarsest
+    or (classify_range(low, high).coarsest.max_phi is some(phi)
+      and numbers.is_less(low, boundary(phi))
+      and numbers.is_less(boundary(phi), high)
+      and classify(boundary(phi)) == classify_range(low, high).coarsest)
+
+  coarseness_is_kept(low, low, high)
+  boundary_is_in_its_class(classify_range(low, high).coarsest)
+}
+
+proof fn boundary_is_in_its_class(class: GrainClass) {
+  claim if class.max_phi is some(phi) { classify(boundary(phi)) == class } by { cases class }
 }
 
 pub fn Span.label(self) -> Text {

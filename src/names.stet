@@ -39,7 +39,13 @@ pub fn RockList.parse(text: Str) -> RockList fails BadListLine {
   }
 
   var keys = Set<Text>(), size_optional_keys = Set<Text>()
-  for index, line in text.lines() {
+  lines = text.lines()
+  for index, line in lines {
+    invariant every name: Text {
+      size_optional_keys.has(key(name))
+        == any above in lines[..index] { lists(above, name) and above.has('|') }
+    }
+
     (written, option) = line.cut('|')
     name = key(written)
     if name.starts_with("#") { continue }
