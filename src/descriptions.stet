@@ -156,9 +156,7 @@ pub proof fn plain_interval_passes(description: Description, rocks: RockList) {
   claim description.errors(rocks).is_empty()
 
   colors.is_one_color(description.color)
-  prove description.color.parts(',') == [description.color.bytes]
   prove has_right_colors(description)
-  prove not description.size.has('-')
   prove description.size.trim() == description.size
   prove has_right_class(description)
 }
