@@ -27,6 +27,7 @@ None.
 - Of several colors, the error quotes only the first that's wrong. An empty one is wrong.
 - A range's error quotes the whole size. An end that isn't a number is reported first, then one that's zero, and then ends that are equal or reversed.
 - Errors come in their fields' order. Two dashes on a listed rock that needs a size get one error, in the size's place. On an unlisted rock they get none of their own.
+- A remark is checked no more than a comment is, so a marker that's joined to the end of one is saved with it.
 - Lost core has three fields, or six or seven, so a remark on it needs the three dashes. What the list says of a rock called lost core makes no difference.
 - The list of rocks may have blank lines and # comments. It's read again after each edit, so it can't be a pipe, and the program stops if it's missing or empty.
 - The program also stops, naming the first such line, if the list has a `|` in anything but a comment or `NAME | size optional`. A comment is a whole line, so none can follow a name. One `size optional` line is enough, whatever other lines name that rock.
