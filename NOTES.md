@@ -5,7 +5,7 @@ None.
 
 ## Rules that must always hold
 1. The hole's file is never saved while any line has an error.
-2. A grain size exactly on a phi boundary is in the coarser class, and one that's below it by any amount is in the finer.
+2. A grain size exactly on a phi boundary is in the coarser class, and one that's smaller by any amount is in the finer, in either unit.
 3. Taking the markers out of a marked draft gives back exactly what I wrote.
 4. A color is accepted only if its hue step, value and chroma are in the chart's ranges.
 5. A rock name is accepted only if it's on the project's list. Lost core isn't a rock, and needn't be.
@@ -17,15 +17,17 @@ None.
 11. A range passes only under the finest and coarsest classes of the sizes in it, compared exactly.
 12. Only lost core is saved without a color, and only lost core or a rock whose size is optional without a size.
 13. A log that passed before there were ranges, remarks and lost core still passes, unless it has a rock called lost core.
+14. A size that doesn't end with `phi` gets the same answer as before there were sizes in phi.
+15. A size is saved as I typed it, and never rewritten in the other unit.
 
 ## Other rules that a user would notice
 - Rock names and grain classes are compared without regard to case or spacing. A color's letters have to be capitals.
 - A color in the chart's ranges is accepted even if no chart prints a chip for it.
 - The first interval needn't start at 0.
-- Numbers are digits with an optional point. There's no sign, exponent, unit or decimal comma.
-- A dash, alone or in a range, is the keyboard's hyphen. An en dash won't do.
+- Numbers are digits with an optional point. There's no exponent or decimal comma. Only a size in phi has a unit or a minus sign, and -0 is 0.
+- A dash, alone, in a range or as a minus, is the keyboard's hyphen. An en dash or a typeset minus won't do. Nor will the letter φ for `phi`.
 - Of several colors, the error quotes only the first that's wrong. An empty one is wrong.
-- A range's error quotes the whole size. An end that isn't a number is reported first, then one that's zero, and then ends that are equal or reversed.
+- A range's error quotes the whole size. An end that isn't a number is reported first, then one that's 0 mm, and then ends that are equal or reversed.
 - Errors come in their fields' order. Two dashes on a listed rock that needs a size get one error, in the size's place. On an unlisted rock they get none of their own.
 - A remark is checked no more than a comment is, so a marker that's joined to the end of one is saved with it.
 - Lost core has three fields, or six or seven, so a remark on it needs the three dashes. What the list says of a rock called lost core makes no difference.
