@@ -1,5 +1,5 @@
 // Decimal numbers as a geologist writes them, kept exactly however many digits they have.
-import big { Nat }
+import big { Integer, Nat }
 
 // The fraction numerator / denominator. It isn't reduced, so use `compare` and not `==`.
 pub type Number { pub readonly numerator: Nat, pub readonly denominator: Nat }
@@ -54,4 +54,42 @@ pub fn Number.compare(self, other: Number) -> Order {
 
   sign = @numerator.mul(other.denominator).compare(other.numerator.mul(@denominator))
   if sign < 0 { :less } else if sign == 0 { :equal } else { :greater }
+}
+
+// The same, for a number that may be below zero.
+pub type Signed { pub readonly numerator: Integer, pub readonly denominator: Nat }
+  claim @denominator.value() > 0
+
+pub spec fn is_lower(a: Signed, b: Signed) -> Bool {
+  a.numerator.value() * b.denominator.value() < b.numerator.value() * a.denominator.value()
+}
+
+// Reads a number that may have a minus sign directly before it.
+pub fn Signed.parse(text: Str) -> Signed? {
+  claim (result is not none) == is_decimal(text.trim_prefix("-"))
+  claim if result is some(signed) {
+    Number.parse(text.trim_prefix("-")) is some(number)
+      and signed.numerator.value()
+        == if text.starts_with("-") { -number.numerator.value() } else { number.numerator.value() }
+      and signed.denominator.value() == number.denominator.value()
+  }
+
+  number = try Number.parse(text.trim_prefix("-"))
+  Signed {
+    numerator: Integer.from_sign_and_magnitude(text.starts_with("-"), number.numerator),
+    denominator: number.denominator,
+  }
+}
+
+pub fn Signed.whole(number: Int) -> Signed {
+  claim result.numerator.value() == number and result.denominator.value() == 1
+
+  Signed { numerator: Integer.from_int(number), denominator: Nat.from_u64(1) }
+}
+
+pub fn Signed.is_below(self, other: Signed) -> Bool {
+  claim result == is_lower(self, other)
+
+  left = @numerator.mul(other.denominator.to_integer())
+  left.compare(other.numerator.mul(@denominator.to_integer())) < 0
 }

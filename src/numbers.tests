@@ -19,3 +19,16 @@ test "orders hundredths as it does whole numbers" (a: u16, b: u16) {
   expect order("{a / 100}.{Int(a % 100).zero_pad(2)}", "{b / 100}.{Int(b % 100).zero_pad(2)}0")
     == expected
 }
+
+fn is_below(a: Str, b: Str) -> Bool? { (try Signed.parse(a)).is_below(try Signed.parse(b)) }
+
+test "a signed number may have one minus, directly before it" {
+  expect is_below(each("-.5", "-0.50", "-12."), "0") == true
+  expect Signed.parse(each("", "-", "-.", "--1", "- 1", "+1", "1-", "\u{2212}1", "-1e3")) is none
+}
+
+test "minus zero is zero" { expect is_below(each("-0", "0"), each("-0.0", "0")) == false }
+
+test "orders signed hundredths as it does whole numbers" (a: i16, b: i16) {
+  expect is_below((F64(a) / 100.0).to_fixed(2), (F64(b) / 100.0).to_fixed(3)) == (a < b)
+}
