@@ -5,7 +5,7 @@ import ./faults { Fault }
 import ./grains { Span }
 import ./markers
 import ./names { RockList }
-import ./numbers { Number }
+import ./numbers { Number, Signed }
 
 pub const columns = "top | base | rock | color | size in mm | grain class"
 
@@ -101,6 +101,10 @@ pub spec fn has_right_colors(description: Description) -> Bool {
 }
 
 pub spec fn has_right_class(description: Description) -> Bool {
+  has_right_class_in_mm(description) or has_right_class_in_phi(description)
+}
+
+spec fn has_right_class_in_mm(description: Description) -> Bool {
   (first, second) = description.size.cut('-')
   low = Number.parse(first.trim()) else return false
   class = names.key(description.class)
@@ -112,6 +116,12 @@ pub spec fn has_right_class(description: Description) -> Bool {
     } else {
       grains.is_in_class(:at(low), class)
     }
+}
+
+spec fn has_right_class_in_phi(description: Description) -> Bool {
+  number = description.size.lower_ascii().strip_suffix("phi") else return false
+  phi = Signed.parse(number.trim()) else return false
+  grains.is_in_class(:at_phi(phi), names.key(description.class))
 }
 
 pub spec fn has_right_grains(description: Description, rocks: RockList) -> Bool {
@@ -235,10 +245,15 @@ fn Description.color_error(self) -> Fault? {
 fn Description.grain_error(self) -> Fault? {
   claim (result is none) == has_right_class(self)
 
-  classes = classify_size(@size) catch fault { return fault }
+  is_in_phi = @size.last_bytes(3).equals_no_case_ascii("phi")
+  classes = (if is_in_phi { classify_phi_size(@size) } else { classify_size(@size) }) catch fault {
+    return fault
+  }
+
   if classes.is_named(names.key(@class)) { return none }
+  unit = if is_in_phi { "" } else { " mm" }
   Fault {
-    message: "{@size} mm is {classes.label()}, not \"{@class}\"",
+    message: "{@size}{unit} is {classes.label()}, not \"{@class}\"",
     marker: "this size is {classes.label()}",
   }
 }
@@ -270,4 +285,16 @@ fn classify_size(written: Str) -> Span fails Fault {
 fn parse_end(end: Str, whole_size: Str) -> Number fails Fault {
   Number.parse(end.trim())
     else fail field_error("size", whole_size, "should be a number such as 0.25")
+}
+
+// Reads a size such as 2.5 phi.
+fn classify_phi_size(written: Str) -> Span fails Fault {
+  lowered = written.lower_ascii()
+  class = grains.classify_phi(parse_phi_end(lowered.trim_suffix("phi"), written))
+  Span { finest: class, coarsest: class }
+}
+
+fn parse_phi_end(end: Str, whole_size: Str) -> Signed fails Fault {
+  Signed.parse(end.trim())
+    else fail field_error("size", whole_size, "should be written like 2.5 phi or 1.5 to 2.5 phi")
 }

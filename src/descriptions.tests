@@ -117,6 +117,54 @@ test "a range's ends are numbers, above zero, and go from small to large" {
   }
 }
 
+// As `ranges`, but in phi.
+const phi_sizes: List<(Text, List<Text>, List<Text>)> = [
+  ("-7 phi", ["cobble"], ["boulder"]),
+  ("-.5 phi", ["very coarse sand"], ["coarse sand"]),
+  ("5.5 phi", ["medium silt", "silt"], ["pebble"]),
+  ("10PHI", ["clay"], ["pebble"]),
+  ("2. Phi", ["medium sand"], ["fine sand", "granule"]),
+  ("0 phi", ["very coarse sand"], ["coarse sand"]),
+  ("-0phi", ["very coarse sand"], ["granule"]),
+]
+
+test "a size in phi is named like any other, and its error has no mm" {
+  (size, passing, refused) = each(phi_sizes)
+  for class in passing { expect grain_errors(size, class) == [] }
+  for class in refused {
+    expect grain_errors(size, class) == ["{size} is {passing[0]}, not \"{class}\""]
+  }
+}
+
+test "any other size that ends with phi is shown the two forms" {
+  size = each("phi", "+2.5 phi", "- 1.5 phi", "1.5-2.5 phi", "2,5 PHI", "2 phiphi", "2 φ phi")
+  expect grain_errors(size, "fine sand")
+    == ["size \"{size}\" should be written like 2.5 phi or 1.5 to 2.5 phi"]
+}
+
+test "a size that doesn't end with phi is in millimetres" {
+  for size in [
+    "-1.5", "1.5 to 2.5", "phi 2.5", "2.5 phi.", "2.5 p hi", "2.5 φ", "2.5 ｐｈｉ", "hi",
+  ] {
+    expect grain_errors(size, "fine sand") == ["size \"{size}\" should be a number such as 0.25"]
+  }
+
+  expect grain_errors("2.5", "fine sand") == ["2.5 mm is granule, not \"fine sand\""]
+}
+
+// What a calculator gives for that many tenths of a phi. It's exact for a whole phi.
+fn tenths_in_mm(tenths: Int) -> Text { F64(2).pow(F64(-tenths) / 10.0).to_fixed(12) }
+
+fn tenths_in_phi(tenths: Int) -> Text { (F64(tenths) / 10.0).to_fixed(1) }
+
+fn name_of(size: Str) -> Text? { try grain_errors(size, "?")[0].cut_text(" is ").1 }
+
+test "a size in phi has the class that it has once it's converted" {
+  for tenths in -100..=100 {
+    expect name_of("{tenths_in_phi(tenths)} phi") == (name_of(tenths_in_mm(tenths)) else "no class")
+  }
+}
+
 test "a rock whose size is optional has two dashes, or else a size and a class as usual" {
   expect errors_in("0 | 1 | Coal | N1 | {each("- | -", "0.002 | clay")}") == []
   expect errors_in("0 | 1 | coal | N1 | 0.25 | -") == ["0.25 mm is medium sand, not \"-\""]
@@ -142,7 +190,18 @@ test "lost core needn't be on the list, and has three dashes or none" {
 
 test "anything but a dash on lost core is one error, whatever the list says" {
   rocks = RockList.parse(each("shale", "lost core", "lost core | size optional"))
-  rest = each("N5|-|-", "-|2|-", "-|-|clay", "|-|-", "-||-", "-|-|", "||", "N5|2|granule", "-|-|--")
+  rest = each(
+    "N5|-|-",
+    "-|2|-",
+    "- | 2.5 phi | -",
+    "-|-|clay",
+    "|-|-",
+    "-||-",
+    "-|-|",
+    "||",
+    "N5|2|granule",
+    "-|-|--",
+  )
   :interval(description) = read_line("0 | 1 | lost core | {rest}") else panic("unreadable")
   expect description.errors(rocks).map(error => error.message)
     == ["a lost interval needs a dash for its color, size and class"]

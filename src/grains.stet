@@ -1,6 +1,6 @@
 // The Wentworth scale. A size's phi is -log2 of its millimetres, so a boundary at phi p is exactly
 // 2^-p mm, and no logarithm is ever taken.
-import ./numbers { Number }
+import ./numbers { Number, Signed }
 
 type Phi = Int where -8 <= it <= 8
 
@@ -23,13 +23,15 @@ pub table GrainClass | label: Str         | max_phi: Phi? {
 }
 
 // A size, or the sizes just below one, which are where a range stops.
-pub spec type Place = at(Number) | just_below(Number)
+pub spec type Place = at(Number) | just_below(Number) | at_phi(Signed)
 
-// Whether that's at least numerator / denominator mm.
+// Whether that's at least numerator / denominator mm, where both are powers of two.
 spec fn reaches(place: Place, numerator: Int, denominator: Int) -> Bool {
+  halvings = denominator.trailing_zeros() - numerator.trailing_zeros()
   match place {
     :at(size) => size.numerator.value() * denominator >= numerator * size.denominator.value()
     :just_below(size) => size.numerator.value() * denominator > numerator * size.denominator.value()
+    :at_phi(phi) => phi.numerator.value() <= halvings * phi.denominator.value()
   }
 }
 
@@ -95,6 +97,16 @@ fn classify_just_below(limit: Number) -> GrainClass {
 
   GrainClass.all.first_where(class => class.max_phi is some(phi) and is_beyond_phi(limit, phi))
     else :clay
+}
+
+// Phi is compared as it is, since in millimetres it's only exact when it's whole.
+pub fn classify_phi(phi: Signed) -> GrainClass {
+  claim is_in_class(:at_phi(phi), result.label) and result.label != "silt"
+  claim every name: Text { result.is_named(name) == is_in_class(:at_phi(phi), name) }
+
+  GrainClass.all.first_where(
+    class => class.max_phi is some(max) and not Signed.whole(max).is_below(phi)
+  ) else :clay
 }
 
 // A coarser grain is never put in a finer class.

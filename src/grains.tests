@@ -34,6 +34,38 @@ test "the scale is open at both ends" {
   expect class_of("0.000000000000000000000001") == "clay"
 }
 
+fn class_of_phi(phi: Str) -> Str? { classify_phi(try Signed.parse(phi)).label }
+
+// Each of `boundaries` in phi, and a slightly higher phi, which a float would round down to it.
+const phi_boundaries: List<(Text, Text)> = [
+  ("-8", "-7.99999999999999999999999"),
+  ("-6", "-5.99999999999999999999999"),
+  ("-2", "-1.99999999999999999999999"),
+  ("-1", "-0.99999999999999999999999"),
+  ("0", "0.00000000000000000000001"),
+  ("1", "1.00000000000000000000001"),
+  ("2", "2.00000000000000000000001"),
+  ("3", "3.00000000000000000000001"),
+  ("4", "4.00000000000000000000001"),
+  ("5", "5.00000000000000000000001"),
+  ("6", "6.00000000000000000000001"),
+  ("7", "7.00000000000000000000001"),
+  ("8", "8.00000000000000000000001"),
+]
+
+test "a boundary in phi is in the coarser class too, and any higher phi is in the finer" {
+  for index, (_, _, coarser, finer) in boundaries {
+    (phi, higher) = phi_boundaries[index]
+    expect class_of_phi(phi) == coarser
+    expect class_of_phi(higher) == finer
+  }
+}
+
+test "the scale is open at both ends in phi" {
+  expect class_of_phi("-1000000000000000000000000") == "boulder"
+  expect class_of_phi("1000000000000000000000000") == "clay"
+}
+
 test "only silt has a second name" {
   class = each(GrainClass.all)
   expect class.is_named(class.label)

@@ -153,6 +153,8 @@ table Slip     | column: Size | wrong: Str {
   reversed     | 4            | "0.003-0.001"
   other_range  | 4            | "0.3-7"
   other_size   | 4            | "77"
+  phi_form     | 4            | "+9 phi"
+  other_phi    | 4            | "2.5 phi"
   class        | 5            | "caly"
 }
 
