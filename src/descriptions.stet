@@ -112,16 +112,24 @@ spec fn has_right_class_in_mm(description: Description) -> Bool {
     and if second is some(end) {
       Number.parse(end.trim()) is some(high)
         and numbers.is_less(low, high)
-        and grains.is_range_name(low, high, class)
+        and grains.is_range_name(:at(low), :just_below(high), class)
     } else {
       grains.is_in_class(:at(low), class)
     }
 }
 
 spec fn has_right_class_in_phi(description: Description) -> Bool {
-  number = description.size.lower_ascii().strip_suffix("phi") else return false
-  phi = Signed.parse(number.trim()) else return false
-  grains.is_in_class(:at_phi(phi), names.key(description.class))
+  ends = description.size.lower_ascii().strip_suffix("phi") else return false
+  (first, second) = ends.cut_text(" to ")
+  low = Signed.parse(first.trim()) else return false
+  class = names.key(description.class)
+  if second is some(end) {
+    Signed.parse(end.trim()) is some(high)
+      and numbers.is_lower(low, high)
+      and grains.is_range_name(:at_phi(high), :just_above_phi(low), class)
+  } else {
+    grains.is_in_class(:at_phi(low), class)
+  }
 }
 
 pub spec fn has_right_grains(description: Description, rocks: RockList) -> Bool {
@@ -287,10 +295,21 @@ fn parse_end(end: Str, whole_size: Str) -> Number fails Fault {
     else fail field_error("size", whole_size, "should be a number such as 0.25")
 }
 
-// Reads a size such as 2.5 phi.
+// Reads one size such as 2.5 phi, or a range such as 1.5 to 2.5 phi.
 fn classify_phi_size(written: Str) -> Span fails Fault {
   lowered = written.lower_ascii()
-  class = grains.classify_phi(parse_phi_end(lowered.trim_suffix("phi"), written))
+  (first, second) = lowered.trim_suffix("phi").cut_text(" to ")
+  low = parse_phi_end(first, written)
+  if second is some(end) {
+    high = parse_phi_end(end, written)
+    if not low.is_below(high) {
+      fail field_error("size", written, "should go from low phi to high")
+    }
+
+    return grains.classify_phi_range(low, high)
+  }
+
+  class = grains.classify_phi(low)
   Span { finest: class, coarsest: class }
 }
 

@@ -126,6 +126,15 @@ const phi_sizes: List<(Text, List<Text>, List<Text>)> = [
   ("2. Phi", ["medium sand"], ["fine sand", "granule"]),
   ("0 phi", ["very coarse sand"], ["coarse sand"]),
   ("-0phi", ["very coarse sand"], ["granule"]),
+  ("2.2 TO 2.8 Phi", ["fine sand"], ["fine to medium sand"]),
+  ("1.5 to 2.5 phi", ["fine to medium sand"], ["medium to fine sand", "fine sand"]),
+  ("-0.5 to 0.5phi", ["coarse to very coarse sand"], ["coarse sand"]),
+  ("4.5 to 7.5 phi", ["very fine to coarse silt", "silt"], ["silt to silt"]),
+  ("6.5 to 9 phi", ["clay to fine silt", "clay to silt"], ["silt"]),
+  ("2 to 3 phi", ["fine sand"], ["fine to medium sand", "very fine to fine sand"]),
+  ("1.99999999999999999999 to 3 phi", ["fine to medium sand"], ["fine sand"]),
+  ("2 to 3.00000000000000000001 phi", ["very fine to fine sand"], ["fine sand"]),
+  ("-8 to -6 phi", ["cobble"], ["cobble to boulder"]),
 ]
 
 test "a size in phi is named like any other, and its error has no mm" {
@@ -140,6 +149,27 @@ test "any other size that ends with phi is shown the two forms" {
   size = each("phi", "+2.5 phi", "- 1.5 phi", "1.5-2.5 phi", "2,5 PHI", "2 phiphi", "2 φ phi")
   expect grain_errors(size, "fine sand")
     == ["size \"{size}\" should be written like 2.5 phi or 1.5 to 2.5 phi"]
+}
+
+test "a range in phi has two ends, a spaced to between them, and phi once" {
+  size = each(
+    "1.5to2.5 phi",
+    "1.5 to2.5 phi",
+    "1.5to 2.5 phi",
+    "1.5 phi to 2.5 phi",
+    "1.5 to phi",
+    "to 2.5 phi",
+    "1 to 2 to 3 phi",
+    "-2 to - 1 phi",
+    "3 to x phi",
+  )
+  expect grain_errors(size, "fine sand")
+    == ["size \"{size}\" should be written like 2.5 phi or 1.5 to 2.5 phi"]
+}
+
+test "a range in phi goes from low to high" {
+  size = each("2.5 to 1.5 phi", "2.5 to 2.50 phi", "-1.5 To -4.5 PHI", "1 to -2 phi", "-0 to 0 phi")
+  expect grain_errors(size, "fine sand") == ["size \"{size}\" should go from low phi to high"]
 }
 
 test "a size that doesn't end with phi is in millimetres" {
@@ -162,6 +192,15 @@ fn name_of(size: Str) -> Text? { try grain_errors(size, "?")[0].cut_text(" is ")
 test "a size in phi has the class that it has once it's converted" {
   for tenths in -100..=100 {
     expect name_of("{tenths_in_phi(tenths)} phi") == (name_of(tenths_in_mm(tenths)) else "no class")
+  }
+}
+
+test "a range in phi has the name that it has once it's converted" {
+  for low in -100..100 by 5 {
+    for high in low + 5..=100 by 5 {
+      expect name_of("{tenths_in_phi(low)} to {tenths_in_phi(high)} phi")
+        == (name_of("{tenths_in_mm(high)}-{tenths_in_mm(low)}") else "no class")
+    }
   }
 }
 

@@ -22,8 +22,8 @@ pub table GrainClass | label: Str         | max_phi: Phi? {
   clay               | "clay"             | none
 }
 
-// A size, or the sizes just below one, which are where a range stops.
-pub spec type Place = at(Number) | just_below(Number) | at_phi(Signed)
+// A size, or the sizes just below one, which are where a range stops. Those have a higher phi.
+pub spec type Place = at(Number) | just_below(Number) | at_phi(Signed) | just_above_phi(Signed)
 
 // Whether that's at least numerator / denominator mm, where both are powers of two.
 spec fn reaches(place: Place, numerator: Int, denominator: Int) -> Bool {
@@ -32,6 +32,7 @@ spec fn reaches(place: Place, numerator: Int, denominator: Int) -> Bool {
     :at(size) => size.numerator.value() * denominator >= numerator * size.denominator.value()
     :just_below(size) => size.numerator.value() * denominator > numerator * size.denominator.value()
     :at_phi(phi) => phi.numerator.value() <= halvings * phi.denominator.value()
+    :just_above_phi(phi) => phi.numerator.value() < halvings * phi.denominator.value()
   }
 }
 
@@ -109,6 +110,16 @@ pub fn classify_phi(phi: Signed) -> GrainClass {
   ) else :clay
 }
 
+fn classify_just_above_phi(limit: Signed) -> GrainClass {
+  claim every name: Text {
+    result.is_named(name) == is_in_class(:just_above_phi(limit), name)
+  }
+
+  GrainClass.all.first_where(
+    class => class.max_phi is some(max) and limit.is_below(Signed.whole(max))
+  ) else :clay
+}
+
 // A coarser grain is never put in a finer class.
 pub proof fn classes_follow_size(finer: Number, coarser: Number) {
   require not numbers.is_less(coarser, finer)
@@ -124,8 +135,7 @@ pub fn GrainClass.is_named(self, name: Str) -> Bool {
 // The classes at the two ends of a range. They're the same for a single size.
 pub data Span { finest: GrainClass, coarsest: GrainClass }
 
-pub spec fn is_range_name(low: Number, high: Number, name: [u8]) -> Bool {
-  (start, end) = (Place.at(low), Place.just_below(high))
+pub spec fn is_range_name(start: Place, end: Place, name: [u8]) -> Bool {
   if is_in_class(start, name) and is_in_class(end, name) { return true }
 
   (first, some(last)) = name.cut_bytes(" to ") else return false
@@ -139,9 +149,20 @@ pub spec fn is_range_name(low: Number, high: Number, name: [u8]) -> Bool {
 
 // As on a grain card, a range runs from `low` up to, but not including, `high`.
 pub fn classify_range(low: Number, high: Number) -> Span {
-  claim every name: Text { result.is_named(name) == is_range_name(low, high, name) }
+  claim every name: Text {
+    result.is_named(name) == is_range_name(:at(low), :just_below(high), name)
+  }
 
   Span { finest: classify(low), coarsest: classify_just_below(high) }
+}
+
+// In millimetres that's from `high` up to `low`, so it's the low phi that isn't included.
+pub fn classify_phi_range(low: Signed, high: Signed) -> Span {
+  claim every name: Text {
+    result.is_named(name) == is_range_name(:at_phi(high), :just_above_phi(low), name)
+  }
+
+  Span { finest: classify_phi(high), coarsest: classify_just_above_phi(low) }
 }
 
 // No grain of a range is outside its two classes.

@@ -155,6 +155,7 @@ table Slip     | column: Size | wrong: Str {
   other_size   | 4            | "77"
   phi_form     | 4            | "+9 phi"
   other_phi    | 4            | "2.5 phi"
+  reversed_phi | 4            | "10 to 9 phi"
   class        | 5            | "caly"
 }
 
@@ -575,6 +576,52 @@ test "each new form has its own error, and a marker that quotes nothing" with sc
       "!! gap: the interval above ends at 4; {no_dashes}",
       "!! this size is medium sand",
       "!! {wrong_count}",
+    ]
+  })
+}
+
+test "a log in both units is saved as it was typed" with scenarios {
+  text = """
+    0 | 2 | sandstone | 10YR 6/4 | 2.5 phi | fine sand
+    2 | 3.5 | conglomerate | 7.5YR 5/4 | -4.5 to -1.5 phi | granule to pebble | sieved
+    3.5 | 4 | lost core
+    4 | 6 | shale | N 4/ | 10PHI | clay
+    6 | 8 | sandstone | 10YR 7/3 | 0.15-0.4 | fine to medium sand
+    """
+  in_project([text], () => {
+    write_file("rocks.txt", core_rocks)
+    expect run_command("dh1.txt")
+      == CommandResult { stdout: "No errors. Saved dh1.txt.\nRecovered 7.5 of 8 (93.7%).\n" }
+
+    expect read_file("dh1.txt") == text
+  })
+}
+
+test "each error in phi has a marker without its quotation" with scenarios {
+  text = """
+    0 | 1 | sandstone | N5 | 2.5 phi | medium sand
+    1 | 2 | sandstone | N5 | 1.5 to 2.5 phi | fine sand
+    2 | 3 | sandstone | N5 | 2.5 to 1.5 phi | fine to medium sand
+    3 | 4 | sandstone | N5 | 1.5-2.5 phi | fine to medium sand
+    """
+  errors = """
+    line 1: 2.5 phi is fine sand, not "medium sand"
+    line 2: 1.5 to 2.5 phi is fine to medium sand, not "fine sand"
+    line 3: size "2.5 to 1.5 phi" should go from low phi to high
+    line 4: size "1.5-2.5 phi" should be written like 2.5 phi or 1.5 to 2.5 phi
+    """
+  in_project([text], () => {
+    asked = errors + "\n" + question
+    expect run_command("dh1", input: "y\nn\n")
+      == CommandResult { exit_code: 1, stderr: asked + asked + kept }
+
+    expect read_file("dh1") == first
+    expect draft_text() == text
+    expect (read_file("shown-2") else "").lines().filter(line => line.starts_with("!!")) == [
+      "!! this size is fine sand",
+      "!! this size is fine to medium sand",
+      "!! the size should go from low phi to high",
+      "!! the size should be written like 2.5 phi or 1.5 to 2.5 phi",
     ]
   })
 }

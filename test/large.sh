@@ -26,6 +26,15 @@ awk 'BEGIN {
 }' > precise
 "$PROGRAM" precise > /dev/null
 
+# In millimetres these sizes could never be written out, or told from a boundary.
+awk 'BEGIN {
+  for (i = 0; i < 100000; i++) nines = nines "9"
+  print "0 | 1 | sandstone | N5 | -" nines " to " nines " phi | clay to boulder"
+  print "1 | 2 | sandstone | N5 | 1." nines " to 3 phi | fine to medium sand"
+  for (i = 2; i < 100000; i++) print i " | " i + 1 " | sandstone | N5 | 6.5 to 9 phi | clay to silt"
+}' > phi
+"$PROGRAM" phi > /dev/null
+
 # Every other interval is lost, and the first of them is very thin.
 awk 'BEGIN {
   for (i = 0; i < 100000; i++) nines = nines "9"
