@@ -119,6 +119,8 @@ spec fn has_right_class_in_mm(description: Description) -> Bool {
 }
 
 spec fn has_right_class_in_phi(description: Description) -> Bool {
+  opaque
+
   ends = description.size.lower_ascii().strip_suffix("phi") else return false
   (first, second) = ends.cut_text(" to ")
   low = Signed.parse(first.trim()) else return false
@@ -132,6 +134,26 @@ spec fn has_right_class_in_phi(description: Description) -> Bool {
   }
 }
 
+// No size could be read in both units.
+proof fn units_are_apart(description: Description) {
+  claim if has_right_class_in_mm(description) { not ends_with_phi(description.size) }
+  claim if has_right_class_in_phi(description) { ends_with_phi(description.size) }
+}
+
+proof fn size_in_phi_has_a_digit(description: Description) {
+  require has_right_class_in_phi(description)
+  claim any byte in description.size { '0' <= byte <= '9' }
+
+  lowered = description.size.lower_ascii()
+  ends = lowered.trim_suffix("phi")
+  first = ends.cut_text(" to ").0
+  prove any byte in first.trim().trim_prefix("-") { '0' <= byte <= '9' }
+  prove any byte in first.trim() { '0' <= byte <= '9' }
+  prove any byte in first { '0' <= byte <= '9' }
+  prove any byte in ends { '0' <= byte <= '9' }
+  prove any byte in lowered { '0' <= byte <= '9' }
+}
+
 pub spec fn has_right_grains(description: Description, rocks: RockList) -> Bool {
   has_right_class(description)
     or (description.size == "-"
@@ -140,6 +162,8 @@ pub spec fn has_right_grains(description: Description, rocks: RockList) -> Bool 
 }
 
 pub spec fn is_valid(description: Description, rocks: RockList) -> Bool {
+  opaque
+
   goes_down(description)
     and if names.key(description.rock) == "lost core" {
       description.color == "-" and description.size == "-" and description.class == "-"
@@ -158,6 +182,7 @@ pub proof fn nothing_is_left_out(description: Description, rocks: RockList) {
   claim rocks.is_size_optional(description.rock)
     or any byte in description.size { '0' <= byte <= '9' }
 
+  if has_right_class_in_phi(description) { size_in_phi_has_a_digit(description) }
   first = description.color.parts(',')[0]
   prove colors.is_on_chart(first.trim())
   colors.has_value(first.trim())
@@ -252,8 +277,10 @@ fn Description.color_error(self) -> Fault? {
 
 fn Description.grain_error(self) -> Fault? {
   claim (result is none) == has_right_class(self)
+  claim if not ends_with_phi(@size) { (result is none) == has_right_class_in_mm(self) }
 
-  is_in_phi = @size.last_bytes(3).equals_no_case_ascii("phi")
+  proof units_are_apart(self)
+  is_in_phi = ends_with_phi(@size)
   classes = (if is_in_phi { classify_phi_size(@size) } else { classify_size(@size) }) catch fault {
     return fault
   }
@@ -264,6 +291,12 @@ fn Description.grain_error(self) -> Fault? {
     message: "{@size}{unit} is {classes.label()}, not \"{@class}\"",
     marker: "this size is {classes.label()}",
   }
+}
+
+fn ends_with_phi(size: Str) -> Bool {
+  claim result == size.lower_ascii().ends_with("phi")
+
+  size.bytes.last_items(3).equals_no_case_ascii("phi")
 }
 
 // Reads one size, or a range such as 0.15-0.4.

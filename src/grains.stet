@@ -25,14 +25,37 @@ pub table GrainClass | label: Str         | max_phi: Phi? {
 // A size, or the sizes just below one, which are where a range stops. Those have a higher phi.
 pub spec type Place = at(Number) | just_below(Number) | at_phi(Signed) | just_above_phi(Signed)
 
+// The phi of a power of two from 1/256 mm to 256 mm, which is given in 256ths of a millimetre.
+spec fn phi_of(size: Int) -> Int {
+  match size {
+    65536 => -8
+    32768 => -7
+    16384 => -6
+    8192 => -5
+    4096 => -4
+    2048 => -3
+    1024 => -2
+    512 => -1
+    256 => 0
+    128 => 1
+    64 => 2
+    32 => 3
+    16 => 4
+    8 => 5
+    4 => 6
+    2 => 7
+    else => 8
+  }
+}
+
 // Whether that's at least numerator / denominator mm, where both are powers of two.
 spec fn reaches(place: Place, numerator: Int, denominator: Int) -> Bool {
-  halvings = denominator.trailing_zeros() - numerator.trailing_zeros()
+  limit = phi_of(256 * numerator / denominator)
   match place {
     :at(size) => size.numerator.value() * denominator >= numerator * size.denominator.value()
     :just_below(size) => size.numerator.value() * denominator > numerator * size.denominator.value()
-    :at_phi(phi) => phi.numerator.value() <= halvings * phi.denominator.value()
-    :just_above_phi(phi) => phi.numerator.value() < halvings * phi.denominator.value()
+    :at_phi(phi) => phi.numerator.value() <= limit * phi.denominator.value()
+    :just_above_phi(phi) => phi.numerator.value() < limit * phi.denominator.value()
   }
 }
 
@@ -101,13 +124,27 @@ fn classify_just_below(limit: Number) -> GrainClass {
 }
 
 // Phi is compared as it is, since in millimetres it's only exact when it's whole.
+fn is_phi_at_most(phi: Signed, max: Phi) -> Bool {
+  claim result == reaches(:at_phi(phi), 1 << (8 - max), 256) by { cases max }
+
+  not Signed.whole(max).is_below(phi)
+}
+
+fn is_phi_below(phi: Signed, max: Phi) -> Bool {
+  claim result == reaches(:just_above_phi(phi), 1 << (8 - max), 256) by { cases max }
+
+  phi.is_below(Signed.whole(max))
+}
+
 pub fn classify_phi(phi: Signed) -> GrainClass {
   claim is_in_class(:at_phi(phi), result.label) and result.label != "silt"
   claim every name: Text { result.is_named(name) == is_in_class(:at_phi(phi), name) }
+  claim every class: GrainClass {
+    (Int(result) <= Int(class)) == is_as_coarse(:at_phi(phi), class)
+  }
 
-  GrainClass.all.first_where(
-    class => class.max_phi is some(max) and not Signed.whole(max).is_below(phi)
-  ) else :clay
+  GrainClass.all.first_where(class => class.max_phi is some(max) and is_phi_at_most(phi, max))
+    else :clay
 }
 
 fn classify_just_above_phi(limit: Signed) -> GrainClass {
@@ -115,9 +152,12 @@ fn classify_just_above_phi(limit: Signed) -> GrainClass {
     result.is_named(name) == is_in_class(:just_above_phi(limit), name)
   }
 
-  GrainClass.all.first_where(
-    class => class.max_phi is some(max) and limit.is_below(Signed.whole(max))
-  ) else :clay
+  claim every class: GrainClass {
+    (Int(result) <= Int(class)) == is_as_coarse(:just_above_phi(limit), class)
+  }
+
+  GrainClass.all.first_where(class => class.max_phi is some(max) and is_phi_below(limit, max))
+    else :clay
 }
 
 // A coarser grain is never put in a finer class.
@@ -201,6 +241,54 @@ pub proof fn range_is_filled(low: Number, high: Number) {
 
 proof fn boundary_is_in_its_class(class: GrainClass) {
   claim if class.max_phi is some(phi) { classify(boundary(phi)) == class } by { cases class }
+}
+
+// The same two facts, for a range in phi.
+pub proof fn phi_range_is_covered(low: Signed, phi: Signed, high: Signed) {
+  require numbers.is_lower(low, phi), not numbers.is_lower(high, phi)
+  claim Int(classify_phi_range(low, high).coarsest) <= Int(classify_phi(phi))
+  claim Int(classify_phi(phi)) <= Int(classify_phi_range(low, high).finest)
+
+  coarseness_is_kept_in_phi(low, phi, high)
+}
+
+proof fn coarseness_is_kept_in_phi(low: Signed, phi: Signed, high: Signed) {
+  require numbers.is_lower(low, phi), not numbers.is_lower(high, phi)
+  claim every class: GrainClass {
+    if is_as_coarse(:at_phi(high), class) { is_as_coarse(:at_phi(phi), class) }
+  }
+
+  claim every class: GrainClass {
+    if is_as_coarse(:at_phi(phi), class) { is_as_coarse(:just_above_phi(low), class) }
+  }
+}
+
+pub proof fn phi_range_is_filled(low: Signed, high: Signed) {
+  require numbers.is_lower(low, high)
+  claim classify_phi(high) == classify_phi_range(low, high).finest
+  claim classify_phi(high) == classify_phi_range(low, high).coarsest
+    or (classify_phi_range(low, high).coarsest.max_phi is some(phi)
+      and numbers.is_lower(low, Signed.whole(phi))
+      and numbers.is_lower(Signed.whole(phi), high)
+      and classify_phi(Signed.whole(phi)) == classify_phi_range(low, high).coarsest)
+
+  coarseness_is_kept_in_phi(low, high, high)
+  phi_boundary_is_in_its_class(classify_phi_range(low, high).coarsest)
+}
+
+proof fn phi_boundary_is_in_its_class(class: GrainClass) {
+  claim if class.max_phi is some(phi) { classify_phi(Signed.whole(phi)) == class } by {
+    cases class
+  }
+}
+
+// Converting a mark on the card, or a range between two marks, doesn't change its name.
+pub proof fn units_agree(low: Phi, high: Phi) {
+  claim classify_phi(Signed.whole(high)) == classify(boundary(high)) by { cases high }
+  claim classify_phi_range(Signed.whole(low), Signed.whole(high))
+      == classify_range(boundary(high), boundary(low)) by {
+    cases low
+  }
 }
 
 pub fn Span.label(self) -> Text {

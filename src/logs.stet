@@ -117,5 +117,8 @@ pub proof fn no_depth_is_logged_twice(lines: [Line], rocks: RockList, upper: Int
     and Number.parse(intervals(lines)[lower].top) is some(top)
     and not numbers.is_less(top, base)
 
+  prove descriptions.goes_down(intervals(lines)[lower - 1])
+  prove meets(intervals(lines)[lower - 1], intervals(lines)[lower])
+
   if upper < lower - 1 { no_depth_is_logged_twice(lines, rocks, upper, lower - 1) }
 }
