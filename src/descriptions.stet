@@ -147,11 +147,7 @@ proof fn size_in_phi_has_a_digit(description: Description) {
   lowered = description.size.lower_ascii()
   ends = lowered.trim_suffix("phi")
   first = ends.cut_text(" to ").0
-  prove any byte in first.trim().trim_prefix("-") { '0' <= byte <= '9' }
-  prove any byte in first.trim() { '0' <= byte <= '9' }
   prove any byte in first { '0' <= byte <= '9' }
-  prove any byte in ends { '0' <= byte <= '9' }
-  prove any byte in lowered { '0' <= byte <= '9' }
 }
 
 pub spec fn has_right_grains(description: Description, rocks: RockList) -> Bool {

@@ -125,13 +125,13 @@ fn classify_just_below(limit: Number) -> GrainClass {
 
 // Phi is compared as it is, since in millimetres it's only exact when it's whole.
 fn is_phi_at_most(phi: Signed, max: Phi) -> Bool {
-  claim result == reaches(:at_phi(phi), 1 << (8 - max), 256) by { cases max }
+  claim result == reaches(:at_phi(phi), 1 << (8 - max), 256)
 
   not Signed.whole(max).is_below(phi)
 }
 
 fn is_phi_below(phi: Signed, max: Phi) -> Bool {
-  claim result == reaches(:just_above_phi(phi), 1 << (8 - max), 256) by { cases max }
+  claim result == reaches(:just_above_phi(phi), 1 << (8 - max), 256)
 
   phi.is_below(Signed.whole(max))
 }
@@ -277,9 +277,7 @@ pub proof fn phi_range_is_filled(low: Signed, high: Signed) {
 }
 
 proof fn phi_boundary_is_in_its_class(class: GrainClass) {
-  claim if class.max_phi is some(phi) { classify_phi(Signed.whole(phi)) == class } by {
-    cases class
-  }
+  claim if class.max_phi is some(phi) { classify_phi(Signed.whole(phi)) == class }
 }
 
 // Converting a mark on the card, or a range between two marks, doesn't change its name.
