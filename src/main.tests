@@ -734,6 +734,103 @@ test "each copy gets one line, whether its run was killed, had a failed editor o
   })
 }
 
+// Runs the checker on `hole`, and calls `act` with the path of the copy while the editor is open.
+fn run_with_edit(hole: Str, input: Str = "", act: fn(Str)) -> CommandResult {
+  earlier = left_in(".")
+  write_file("editor-waits", "")
+  process = start_command(hole, piped_input: input.bytes)
+  scenarios.wait(1s)
+  scenarios.remove_file("editor-waits")
+  file = left_in(".").first_where(name => name.ends_with(".txt") and not earlier.has(name))
+  act(file else panic("no copy"))
+  ended = result_of(process)
+  scenarios.remove_file("editor-fails")
+  ended
+}
+
+fn result_of(process: HostProcess) -> CommandResult {
+  exit_code = process.wait_for_exit(1h) else panic("it's still running")
+  CommandResult { exit_code, stdout: process.stdout(), stderr: process.stderr() }
+}
+
+// The path of `name` in the folder of the copy `file`. COPY stands for the copy's own name.
+fn beside(file: Str, name: Str) -> Text {
+  (folder, some(copy_name)) = file.cut_last('/') else panic("{file} has no folder")
+  "{folder}/{name.replace("COPY", copy_name)}"
+}
+
+fn notices(hole: Str, files: [Text]) -> Text {
+  files.sorted().map(file => "An unfinished edit of {hole} is in ./{file}.\n").join("")
+}
+
+// Expects later runs to name just `files` and to leave them as they are, and the folder to go once
+// they've been deleted.
+fn expect_left_until_deleted(hole: Str, files: [Text]) {
+  contents = files.map(read_file)
+  for _ in 0..2 { expect run_command(hole).stderr == notices(hole, files) }
+  expect files.map(read_file) == contents
+
+  for file in files { scenarios.remove_file(file) }
+  expect run_command(hole).stderr == ""
+  expect not left_in(".").any(name => name.contains("unfinished"))
+}
+
+test "a log that's saved beside the copy stays, whatever its name" with scenarios {
+  name = each("dh1.log", "dh1", "DH1.TXT", "mine.txt", "COPY.new")
+  in_project([], () => {
+    var saved = ""
+    ended = run_with_edit("dh1.txt", act: file => {
+      saved = beside(file, name)
+      write_file(saved, first)
+    })
+
+    expect read_file(saved) == first
+    expect ended == CommandResult {
+      stdout: "No errors, and no changes to dh1.txt.\n",
+      stderr: notices("dh1.txt", [saved]),
+    }
+
+    expect_left_until_deleted("dh1.txt", [saved])
+  })
+}
+
+test "what a failed editor rescued or renamed stays, and so does any copy beside it"
+    with scenarios {
+  (name, is_renamed) =
+    each((".COPY.swp", false), ("COPY.save", false), ("COPY~", true), ("mine.txt", true))
+  in_project([], () => {
+    var left = List<Text>()
+    ended = run_with_edit("dh1.txt", act: file => {
+      left.push(beside(file, name))
+      write_file(left[0], first)
+      if is_renamed { scenarios.remove_file(file) } else { left.push(file) }
+      write_file("editor-fails", "")
+    })
+
+    expect read_file(left[0]) == first
+    expect ended == CommandResult {
+      exit_code: 2,
+      stderr: notices("dh1.txt", left) + "lithcheck: the editor exited with 1\n",
+    }
+
+    expect read_file("dh1.txt") is none and read_file("dh1.txt.draft") is none
+    expect_left_until_deleted("dh1.txt", left)
+  })
+}
+
+test "a backup goes with the copy if the editor ends well" with scenarios {
+  in_project([], () => {
+    ended = run_with_edit("dh1.txt", act: file => {
+      write_file("{file}~", read_file(file) else panic("no copy"))
+      write_file(file, first)
+    })
+
+    expect ended == CommandResult { stdout: "No errors. Saved dh1.txt.\n" }
+    expect read_file("dh1.txt") == first
+    expect not left_in(".").any(name => name.contains("unfinished"))
+  })
+}
+
 test "a folder that can't be listed is reported, and the run goes on" with scenarios {
   in_project([good], () => {
     write_file("dh1.unfinished-00000000/copy.txt", bad)
