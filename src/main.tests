@@ -831,6 +831,73 @@ test "a backup goes with the copy if the editor ends well" with scenarios {
   })
 }
 
+// Where an editor, or the geologist, may put a file in the copy's folder.
+table Spot      | pattern: Str {
+  editors_copy  | "COPY"
+  backup        | "COPY~"
+  other_backup  | "mine.txt~"
+  swap          | ".COPY.swp"
+  text          | "mine.txt"
+  inner_tilde   | "dh1~1"
+  like_a_helper | "tmp-1-notes"
+  like_a_copy   | "tmp-1-2-3-4-draft.txt"
+  nested        | "old~/dh1.txt"
+  nested_backup | "old~/more/dh1.txt~"
+}
+
+table Contents | text: Str {
+  passing      | good
+  faulty       | bad
+  blank        | ""
+  as_shown     | first
+}
+
+type FileStep = save(Spot, Contents) | move_copy(Spot) | delete_copy
+type FileSteps = List<FileStep> where it.size <= 5
+
+test "whatever is done in the copy's folder, all that should stay does, and is named" (
+  steps: FileSteps,
+  is_failing: Bool,
+) with scenarios {
+  in_project([], () => {
+    var files = Map<Text, Text>(), the_copy = ""
+    ended = run_with_edit("dh1", act: file => {
+      the_copy = file
+      files[file] = first
+      for step in steps {
+        (spot, text) = match step {
+          :save(to, contents) => (to, Text(contents.text))
+          :move_copy(_) | :delete_copy => {
+            moved = files.swap_remove(file) else continue
+            scenarios.remove_file(file)
+            :move_copy(to) = step else continue
+            (to, moved)
+          }
+        }
+
+        write_file(beside(file, spot.pattern), text)
+        files[beside(file, spot.pattern)] = text
+      }
+
+      if is_failing { write_file("editor-fails", "") }
+    })
+
+    if not is_failing and files.has(the_copy) {
+      files.retain((file, _) => file != the_copy and not file.ends_with("~"))
+    } else if files.size == 1 and files.get(the_copy) == first {
+      files.clear()
+    }
+
+    for file, text in files { expect read_file(file) == text }
+    named = ended.stderr.lines().filter(line => line.starts_with("An unfinished edit"))
+    expect named == notices("dh1", files.keys()).lines()
+    expect left_in(".").any(name => name.contains("unfinished")) == not files.is_empty()
+
+    scenarios.remove_file("dh1.draft")
+    expect_left_until_deleted("dh1", files.keys())
+  })
+}
+
 test "a folder that can't be listed is reported, and the run goes on" with scenarios {
   in_project([good], () => {
     write_file("dh1.unfinished-00000000/copy.txt", bad)
