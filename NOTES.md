@@ -19,6 +19,7 @@ None.
 13. A log that passed before there were ranges, remarks and lost core still passes, unless it has a rock called lost core.
 14. A size that doesn't end with `phi` gets the same answer as before there were sizes in phi.
 15. A size is saved as I typed it, and never rewritten in the other unit.
+16. Nothing that I or my editor saved in the copy's folder is deleted, except as README.md's rule for that folder allows.
 
 ## Other rules that a user would notice
 - Rock names and grain classes are compared without regard to case or spacing. A color's letters have to be capitals.
@@ -42,10 +43,11 @@ None.
 - Enter reopens the draft. Ctrl-C, Ctrl-D or the end of the input quits. With no terminal, answers are read as lines from standard input.
 - A draft's first line says which version of the hole it was begun from, and isn't shown in the editor. If the hole has changed since, or that line is missing, the program stops until the draft is deleted or given the first line that the message shows.
 - If the draft is a symbolic link, or the hole is a link to it, the program stops.
-- If the draft can't be written, or another run has changed it, the text is printed on standard output and nothing is saved. The editor's copy stays too, as an unfinished edit.
+- If the draft can't be written, or another run has changed it, the text is printed on standard output and nothing is saved. The editor's copy and its backups stay too, as unfinished edits.
 - If the editor exits with an error, the hole and the draft stay as they were. Anything that it saved is left, with its markers, in the editor's copy, which the message names.
 - The editor's copy is under the hole's folder. If it can't be made there, or the folder is named by a path that isn't UTF-8, the program stops before the editor opens.
-- Each run names every copy that another run on that hole has, or has left, before the editor first opens. It never resumes, saves or deletes one. Other runs leave only the hole and any draft.
+- Each run names the files that other runs on that hole have, or have left, before the editor first opens. It names its own each time the editor closes.
 - Like the draft, the copy goes by the name that you give, so a hole that's a link has its own. A folder that can't be searched for copies gets a warning, and the run goes on.
-- The copy's folder is removed with the editor's backups in it, unless a second .txt file was saved there. One that's left goes at the hole's next run, once it has been emptied.
+- The rule for the copy's folder also covers the files in any folder that's made inside it. A link counts as a file, and isn't followed. Empty folders aren't named, and go with the copy's folder.
+- The helper files are an empty one with a name like tmp-81-5-207-44, and a hidden part of a copy that a killed run was writing.
 - A file that isn't UTF-8 isn't opened. A line with U+FFFD (which replaces other bytes that the editor saves) or a lone carriage return is an error, even in a comment. The one exception is a carriage return that ends the file.

@@ -1,8 +1,8 @@
 // The editor's copy of a hole's text. Each edit has a folder of its own beside the hole, such as
 // dh1.txt.unfinished-5f0c2a91, so that what was saved in it outlives a run that's killed.
 import codec
-import file_changes
 import file_details
+import file_trees
 import io
 import sha256
 import system
@@ -12,8 +12,12 @@ const extension = ".txt"
 const folder_mode = 0o755        // A colleague's run has to list it. The copy itself is private.
 const max_hole_name_bytes = 235  // A name has at most 255 bytes, and the folder's adds 20.
 
-// The lock keeps other runs from taking the folder for a leftover while it has no copy yet.
-pub type CopyFolder { path: Path, lock: io.Lock? }
+pub type CopyFolder {
+  path: Path,
+  hole: Path,
+  lock: io.Lock?,  // keeps other runs from taking the folder for a leftover while it has no copy
+  copy_name: Text? = none,  // known once the editor has closed
+}
 
 // `parent` is the folder that `hole` is in.
 pub fn CopyFolder.make(parent: Path, hole: Path) -> CopyFolder {
@@ -26,7 +30,7 @@ pub fn CopyFolder.make(parent: Path, hole: Path) -> CopyFolder {
     lock: io.Lock? = io.lock("{path}/") catch _ { none }
 
     // Another run may have removed it before it was locked.
-    if io.exists(path) { return CopyFolder { path, lock } }
+    if io.exists(path) { return CopyFolder { path, hole, lock } }
   }
 }
 
@@ -40,93 +44,142 @@ fn folder_prefix(hole: Path) -> Text {
   }
 }
 
-// Returns the copies of `hole` that other runs have open or have left. On the way, it removes the
-// folders whose copies the geologist has deleted.
-pub fn survey(parent: Path, hole: Path) -> List<Path> {
+// Names the files that other runs on `hole` have open or have left. On the way, it removes the
+// folders whose files the geologist has deleted.
+pub fn survey(parent: Path, hole: Path) {
   prefix = folder_prefix(hole)
-  var found = List<Path>()
-  for name in names_in(parent) {
+  names = io.list_names(parent) catch e { return warn_of_unlisted(e) }
+  for name in names {
     (start, some(_)) = name.cut_last('-') else continue
     if start != prefix { continue }
 
     folder: Path = "{parent}/{name}"
-    found.append(copies_in(folder))
+    name_work(folder, hole)
     _lock = io.lock("{folder}/", 0s) catch _ { continue }
     remove_if_unused(folder)
   }
+}
 
-  found
+fn name_work(folder: Path, hole: Path) {
+  for file in work_in(folder) {
+    io.print_error("An unfinished edit of {hole.display()} is in {file.path.display()}.")
+  }
 }
 
 fn remove_if_unused(folder: Path) {
-  claim never uses files except [files.read, file_changes.remove_temps, io.remove_folder_if_empty]
+  claim never uses files except [files.read, io.remove, io.remove_folder_if_empty]
+  claim before io.remove(path, _) {
+    last io.walk returned entries
+      and any entry in entries { entry.path == path and not is_work(entry) }
+  }
 
-  if not copies_in(folder).is_empty() { return }
   {
-    _ = file_changes.remove_temps(folder)
+    entries = io.walk(folder, _ => true)
+    if entries.any(is_work) { return }
+
+    for entry in reverse entries { io.remove(entry.path, durable: false) }
     _ = io.remove_folder_if_empty(folder)
   } catch _ {}  // It may be a colleague's, and it does no harm.
 }
 
-// This leaves out an editor's own files, such as NAME.txt~, .NAME.txt.swp and .#NAME.txt.
-fn copies_in(folder: Path) -> List<Path> {
-  var copies = List<Path>()
-  for name in names_in(folder) {
-    if name.ends_with(extension) and not name.starts_with(".") { copies.push("{folder}/{name}") }
+// Every file in `folder` or below it, other than this program's helper files.
+fn work_in(folder: Path) -> List<io.WalkEntry> {
+  entries = io.walk(folder, _ => true, on_failure: (_, e) => warn_of_unlisted(e)) catch e {
+    warn_of_unlisted(e)
+    []
   }
 
-  copies
+  entries.filter(is_work)
+}
+
+// Nobody can tell every backup from real work, so any file may be the only one with the work.
+fn is_work(entry: io.WalkEntry) -> Bool { entry.stat.kind != :folder and not is_helper(entry) }
+
+// `user.any_editor` reserves the copy's name with an empty file, such as tmp-81-5-207-44. If it's
+// killed as it writes the copy, it also leaves a part of that under a hidden name.
+fn is_helper(entry: io.WalkEntry) -> Bool {
+  if entry.name.starts_with(".tmp-") { return file_trees.is_unfinished(entry.name) }
+
+  numbers = (entry.name.strip_prefix("tmp-") else return false).split('-').list()
+  entry.stat.size == 0 and numbers.size == 4 and numbers.all(part => part.to_u64() is not none)
 }
 
 // A folder that can't be listed is no reason to keep the geologist from working.
-fn names_in(folder: Path) -> List<Text> {
-  io.list_names(folder) catch e {
-    if e.reason is not :missing | :not_folder {
-      io.print_error("Can't look for unfinished edits: {e.unquoted()}")
-    }
-
-    []
+fn warn_of_unlisted(failure: io.Error) {
+  if failure.reason is not :missing | :not_folder {
+    io.print_error("Can't look for unfinished edits: {failure.unquoted()}")
   }
 }
 
 // `user.any_editor` removes its file as soon as it has read it, and a kill before the draft was
 // written would then lose the edit. Under this provider, the file stays.
-type NoRemoval {}
+type CopyKeeper { copy_name: Text? = none }
 
-NoRemoval is Fs {
+CopyKeeper is Fs {
   fn remove(self, _at: system.At) -> Fs.remove { :done }
   forward begin, read, write, list, list_with_stat, stat_path, prefetch, mkdir, mkdir_above, rename
 }
 
-// This changes nothing, but a provider of Fs is expected to come with one of Disk.
-NoRemoval is Disk {
-  forward open, open_like, open_to_change, open_above, save_target, draft, draft_in_turn, draft_like
+// Nor does `user.any_editor` say what it calls the file, so that's noted as it's saved.
+CopyKeeper is Disk {
+  fn draft(
+    edit self,
+    folder: system.OpenFile,
+    name: [u8],
+    overwrite: system.Overwrite,
+    mode: Int?,
+  ) -> Disk.draft {
+    @copy_name = name.utf8_lossy()
+    Disk.draft(folder, name, overwrite, mode)
+  }
+
+  forward open, open_like, open_to_change, open_above, save_target, draft_in_turn, draft_like
   forward create_to_replace, publish, copy_range, read_at, read_at_yielding, write_at, sync
   forward sync_yielding, resize, reserve, truncate_and_reopen, size, stat_file, lock, is_locked
   forward sync_parent, unlink, keep_open, free_space, close, real_path
 }
 
-// The copy stays until `remove` is called.
-pub fn CopyFolder.open_editor(self, text: Str) -> user.EditResult {
+// Unless this fails, call `remove_copy`, `remove_copy_if_alone` or `leave` afterward.
+pub fn CopyFolder.open_editor(edit self, text: Str) -> user.EditResult {
   claim before user.any_editor(shown, _, _) { shown == text }
 
   // An absolute path is better, since the editor's command may change its working folder.
   absolute = io.real_path(@path)
   is_utf8 = system.encode_file_name(absolute)?.utf8() is not none
   folder: Path = if is_utf8 { system.any_path(absolute) } else { @path }
-  with Fs, Disk = NoRemoval {} { user.any_editor(text, folder, extension) } catch e {
-    remove_if_unused(@path)
+  var keeper = CopyKeeper {}
+  outcome = with Fs, Disk = edit keeper { user.any_editor(text, folder, extension) } catch e {
+    @leave()
     fail e
+  }
+
+  @copy_name = keeper.copy_name
+  outcome
+}
+
+// For an editor that ended well. Its backups go too.
+pub fn CopyFolder.remove_copy(self) {
+  for file in work_in(@path) {
+    if file.name == @copy_name or file.name.ends_with("~") { remove_file(file) }
+  }
+
+  @leave()
+}
+
+// For an editor that failed and left the copy unchanged. A recovery file beside it may need it.
+pub fn CopyFolder.remove_copy_if_alone(self) {
+  if work_in(@path) is [file] and file.name == @copy_name { remove_file(file) }
+  @leave()
+}
+
+fn remove_file(file: io.WalkEntry) {
+  io.remove(file.path, durable: false) catch e {
+    io.print_error("The editor's copy wasn't removed: {e.unquoted()}")
   }
 }
 
-// Also removes the backups that the editor made.
-pub fn CopyFolder.remove(self) {
-  // An editor's Save As offers this folder, and a second text there may be the only one with the
-  // work.
-  if copies_in(@path).size > 1 { return }
-
-  io.remove_tree(@path) catch e {
-    io.print_error("The editor's copy wasn't removed: {e.unquoted()}")
-  }
+// Names the files that are still in the folder, or removes it if there are none.
+pub fn CopyFolder.leave(self) {
+  name_work(@path, @hole)
+  remove_if_unused(@path)
 }

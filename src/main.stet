@@ -96,11 +96,12 @@ claim before Hole.remove_draft(hole) {
 }
 
 // The editor's copy is only removed once its text has been kept, or if it has nothing to keep.
-claim before CopyFolder.remove(_) {
-  last user.any_editor returned outcome
-    and (outcome is :no_editor | :failed(_)
-      or is_edit_kept()
-      or (last cancels(_, _, text) returned true and is_latest_edit(text)))
+claim before CopyFolder.remove_copy(_) {
+  is_edit_kept() or (last cancels(_, _, text) returned true and is_latest_edit(text))
+}
+
+claim before CopyFolder.remove_copy_if_alone(_) {
+  last user.any_editor returned outcome and outcome is :no_editor | :failed(_)
 }
 
 // A blank edit never replaces a hole or a draft that has text.
@@ -132,7 +133,8 @@ claim never uses files except [
   Hole.keep_draft,
   Hole.remove_draft,
   CopyFolder.make,
-  CopyFolder.remove,
+  CopyFolder.remove_copy,
+  CopyFolder.remove_copy_if_alone,
   copies.remove_if_unused,
   io.lock,
 ]
@@ -170,6 +172,9 @@ fn run(path: Path, folder: Path, rocks_path: Path) -> u8 {
   // Nothing that can fail comes between an edit and the attempt to keep it, unless it cancels.
   claim after user.any_editor returned :saved(_) { keep_draft called or cancels returned true }
 
+  // However the editor ends, what's left in its folder is named.
+  claim after user.any_editor returned _ { CopyFolder.leave called }
+
   // The exit code is 0 only if the last edit has no errors, and was saved or changed nothing.
   claim if succeeds {
     if cancels returned true {
@@ -199,10 +204,7 @@ fn run(path: Path, folder: Path, rocks_path: Path) -> u8 {
   if io.stat(folder) is none { fail io.error(folder, :missing) }
   if path.text().ends_with("/") { fail io.error(path, :is_folder) }
 
-  for file in copies.survey(folder, path) {
-    io.print_error("An unfinished edit of {path.display()} is in {file.display()}.")
-  }
-
+  copies.survey(folder, path)
   rocks = read_rocks(rocks_path)
   var hole = Hole.open(path)
   var text = hole.original, faults: Faults = Map()
@@ -220,13 +222,13 @@ fn run(path: Path, folder: Path, rocks_path: Path) -> u8 {
     }
 
     marked = markers.mark(text, faults)
-    copy_folder = CopyFolder.make(folder, path) catch e {
+    var copy_folder = CopyFolder.make(folder, path) catch e {
       fail Stop { message: "can't make the editor's copy: {e.unquoted()}" }
     }
 
-    edited = marked.unmark(open_in_editor(copy_folder, marked.text))
+    edited = marked.unmark(open_in_editor(edit copy_folder, marked.text))
     if cancels(hole, text, edited) {
-      copy_folder.remove()
+      copy_folder.remove_copy()
       io.print_error("The text was empty, so nothing was changed.")
       return 1
     }
@@ -279,6 +281,7 @@ fn keep_draft(edit hole: Hole, text: Str, copy_folder: CopyFolder) {
   claim Hole.keep_draft(_, text) returned _ or io.write_stdout(text) called
 
   hole.keep_draft(text) catch e {
+    copy_folder.leave()
     io.write_stdout(text)
     reason = match e {
       holes.LinkedDraft(_) => linked_draft
@@ -288,7 +291,7 @@ fn keep_draft(edit hole: Hole, text: Str, copy_folder: CopyFolder) {
     fail Stop { message: "can't keep the draft, so your text was printed instead: {reason}" }
   }
 
-  copy_folder.remove()
+  copy_folder.remove_copy()
 }
 
 fn finish(hole: Hole, text: Str) {
@@ -325,18 +328,19 @@ fn read_rocks(path: Path) -> RockList {
   rocks
 }
 
-fn open_in_editor(copy_folder: CopyFolder, text: Str) -> Text {
+fn open_in_editor(edit copy_folder: CopyFolder, text: Str) -> Text {
   outcome = copy_folder.open_editor(text)
   message = match outcome {
     :saved(edited) => return edited
     :no_editor => "set VISUAL or EDITOR to your editor, as in EDITOR=nano"
     :failed(status) => editor_failure(status)
-    :draft_left(file, status) => fail Stop {
-      message: "{editor_failure(status)}. What it saved is in {file.display()}",
+    :draft_left(file, status) => {
+      copy_folder.leave()
+      fail Stop { message: "{editor_failure(status)}. What it saved is in {file.display()}" }
     }
   }
 
-  copy_folder.remove()
+  copy_folder.remove_copy_if_alone()
   fail Stop { message }
 }
 

@@ -309,6 +309,7 @@ test "a text that can't be kept is printed, and stays as an unfinished edit" wit
     expect read_file("dh1") == first
 
     notice = run_command("dh1").stderr.lines()[0]
+    expect process.stderr().starts_with(notice)
     file = notice.strip_prefix("An unfinished edit of dh1 is in ")?.strip_suffix(".")
     expect read_file(file else panic("unexpected: {notice}")) == text
   })
@@ -722,15 +723,14 @@ test "each copy gets one line, whether its run was killed, had a failed editor o
 
     files = copies_named("dh1")
     expect files.filter_map(read_file).sorted() == ["# failed\n", "# going\n", "# killed\n"]
-    for file in files {
-      (folder, name) = file.cut_last('/')
-      for stray in ["{file}~", "{folder}/.#{name else ""}"] { write_file(stray, "") }
-    }
+    backups = files.map(file => "{file}~")
+    for backup in backups { write_file(backup, "") }
 
-    expect copies_named("dh1") == files
+    expect copies_named("dh1") == (files + backups).sorted()
     expect going.wait_for_exit(1h) == 0
     expect read_file("dh1") == "# going\n"
-    expect copies_named("dh1").filter_map(read_file).sorted() == ["# failed\n", "# killed\n"]
+    expect copies_named("dh1").filter_map(read_file).sorted()
+      == ["", "", "# failed\n", "# killed\n"]
   })
 }
 
@@ -815,6 +815,20 @@ test "what a failed editor rescued or renamed stays, and so does any copy beside
 
     expect read_file("dh1.txt") is none and read_file("dh1.txt.draft") is none
     expect_left_until_deleted("dh1.txt", left)
+  })
+}
+
+test "a helper file isn't one any more if a log is saved in it" with scenarios {
+  in_project([], () => {
+    var helper = ""
+    ended = run_with_edit("dh1", act: file => {
+      helper = file.trim_suffix("-draft.txt")
+      expect read_file(helper) == ""
+      write_file(helper, good)
+    })
+
+    expect ended.stderr == notices("dh1", [helper])
+    expect_left_until_deleted("dh1", [helper])
   })
 }
 
@@ -924,6 +938,17 @@ test "wherever a run is killed or its disk fails, what was saved in the editor c
         not file_trees.is_unfinished(name) and (read_file("holes/{name}") else "").ends_with(text)
       })
     })
+  })
+}
+
+test "wherever a run is killed or its disk fails, no helper file is named or outlasts the copy"
+    with scenarios {
+  set_time_limit(120s)
+  in_project([], () => {
+    simulate(() => { _ = run_command("dh1") })
+    files = left_in(".").filter(name => name.ends_with("-draft.txt"))
+    scenarios.remove_file("dh1.draft")
+    expect_left_until_deleted("dh1", files)
   })
 }
 

@@ -138,3 +138,24 @@ echo 'cp good "$(dirname "$1")/mine.txt"' > save-as
 expect_exit 0 'sh save-as' renamed/dh1
 expect_exit 0 true renamed/dh1
 cmp good "$(sed -n 's|^An unfinished edit of renamed/dh1 is in \(.*/mine.txt\)\.$|\1|p' err)"
+
+# Whatever else is put there stays and is named: a link isn't followed, and a name needn't be UTF-8.
+mkdir odd
+cat > litter <<'END'
+cd "$(dirname "$1")"
+ln -s ../../good 'link~'
+ln -s ../../holes .link
+ln -s me@host.1 .#lock
+mkfifo pipe
+touch "$(printf 'gr\350s')" "$(printf 'gr\350s~')"
+END
+for editor in 'sh litter' true; do
+  expect_exit 0 "$editor" odd/dh1
+  [ "$(grep -c '^An unfinished edit of odd/dh1 is in ' err)" = 4 ]
+  [ "$(wc -l < err)" = 4 ]
+done
+[ -s good ]
+cmp good holes/dh1
+rm odd/*/.link odd/*/.#lock odd/*/pipe odd/*/"$latin1"
+expect_exit 0 true odd/dh1
+[ -z "$(ls -A odd)" ]
