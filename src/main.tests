@@ -1003,3 +1003,20 @@ test "a read-only hole's draft can be edited again, and is saved once the hole c
     }
   })
 }
+
+const bad_first = "0 | 1.5 | sandstone | 10YR 5/3 | 0.25 | fine sand\n"
+const unchecked = "dh1.txt has changed since it was opened, and hasn't been checked"
+
+test "a hole that the editor wrote to directly isn't said to have no errors" with scenarios {
+  is_new = each(true, false)
+  in_project([], () => {
+    if not is_new { write_file("dh1.txt", first) }
+    expect run_with_edit("dh1.txt", act: _ => write_file("dh1.txt", bad_first))
+      == stopped(unchecked)
+
+    expect read_file("dh1.txt") == bad_first
+    expect left_in(".").filter(name => name.starts_with("dh1.txt")) == ["dh1.txt"]
+    expect run_command("dh1.txt").stderr
+      .starts_with("line 1: 0.25 mm is medium sand, not \"fine sand\"\n")
+  })
+}
