@@ -1020,3 +1020,50 @@ test "a hole that the editor wrote to directly isn't said to have no errors" wit
       .starts_with("line 1: 0.25 mm is medium sand, not \"fine sand\"\n")
   })
 }
+
+const heading = "# top | base | rock | color | size in mm | grain class\n"
+
+fn set_file(path: Str, contents: Text?) {
+  if contents is some(text) { write_file(path, text) } else { scenarios.remove_file(path) }
+}
+
+test "whatever happens to the hole during an edit, I'm only told that it's unchanged if it is"
+    with scenarios {
+  versions: List<Text?> = [none, heading, first, bad, ""]
+  (before, after) = (each(versions[..3]), each(versions))
+  is_blanked = each(false, true)
+  in_project([], () => {
+    set_file("dh1.txt", before)
+    ended = run_with_edit("dh1.txt", act: file => {
+      set_file("dh1.txt", after)
+      if is_blanked { write_file(file, "") }
+    })
+
+    expect ended == match (after == before, is_blanked) {
+      (true, false) => CommandResult { stdout: "No errors, and no changes to dh1.txt.\n" }
+      (true, true) => CommandResult { exit_code: 1, stderr: canceled }
+      (false, false) => stopped(unchecked)
+      (false, true) => CommandResult {
+        exit_code: 1,
+        stderr: "The text was empty, so the edit was canceled. {unchecked}.\n",
+      }
+    }
+
+    expect read_file("dh1.txt") == after
+    expect not left_in(".").any(name => name.starts_with("dh1.txt."))
+  })
+}
+
+test "a change to the hole is reported even if another run has a draft, which stays"
+    with scenarios {
+  in_project([], () => {
+    ended = run_with_edit("dh1.txt", act: _ => {
+      write_file("dh1.txt", "# Ann's\n")
+      write_file("dh1.txt.draft", "{anns_stamp}\n{bad}")
+    })
+
+    expect ended.exit_code == 2 and ended.stderr.lines().has("lithcheck: {unchecked}")
+    expect read_file("dh1.txt") == "# Ann's\n"
+    expect read_file("dh1.txt.draft") == "{anns_stamp}\n{bad}"
+  })
+}
