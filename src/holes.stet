@@ -66,6 +66,20 @@ fn as_text(bytes: [u8], path: Path) -> Text { bytes.utf8() else fail io.error(pa
 
 pub fn Hole.is_new(self) -> Bool { @file.bytes is none }
 
+// Whether the hole's file has been changed, made or removed since it was opened.
+pub fn Hole.has_changed(self) -> Bool {
+  claim if succeeds and not result {
+    last file_changes.snapshot(@path) returned seen and seen.bytes == @file.bytes
+  }
+
+  now = file_changes.snapshot(@path) catch e {
+    if e.reason is :is_folder | :not_file { return true }
+    fail e
+  }
+
+  now.bytes != @file.bytes
+}
+
 // A draft's first line, which says what version of the hole's file it was begun from.
 pub fn Hole.stamp(self) -> Text {
   claim result.starts_with(stamp_prefix) and not result.has('\n') and result.trim() == result

@@ -175,7 +175,7 @@ fn run(path: Path, folder: Path, rocks_path: Path) -> u8 {
   // However the editor ends, what's left in its folder is named.
   claim after user.any_editor returned _ { CopyFolder.leave called }
 
-  // The exit code is 0 only if the last edit has no errors, and was saved or changed nothing.
+  // The exit code is 0 only if the last edit has no errors, and was saved or is still in the hole.
   claim if succeeds {
     if cancels returned true {
       result == 1 and Hole.save never called and Hole.remove_draft never called
@@ -186,7 +186,9 @@ fn run(path: Path, folder: Path, rocks_path: Path) -> u8 {
         and checked == lines
         and is_latest_edit(text)
         and if faults.is_empty() {
-          result == 0 and (text == hole.original or Hole.save(_, text) returned _)
+          result == 0
+            and (Hole.save(_, text) returned _
+              or (text == hole.original and last Hole.has_changed returned false))
         } else {
           result == 1 and Hole.save never called
         }
@@ -229,7 +231,14 @@ fn run(path: Path, folder: Path, rocks_path: Path) -> u8 {
     edited = marked.unmark(open_in_editor(edit copy_folder, marked.text))
     if cancels(hole, text, edited) {
       copy_folder.remove_copy()
-      io.print_error("The text was empty, so nothing was changed.")
+      io.print_error(
+        if hole.has_changed() {
+          "The text was empty, so the edit was canceled. {change_notice(hole)}."
+        } else {
+          "The text was empty, so nothing was changed."
+        }
+      )
+
       return 1
     }
 
@@ -283,6 +292,10 @@ fn keep_draft(edit hole: Hole, text: Str, copy_folder: CopyFolder) {
   hole.keep_draft(text) catch e {
     copy_folder.leave()
     io.write_stdout(text)
+    if text == hole.original and (hole.has_changed() catch _ { false }) {
+      io.print_error("lithcheck: {change_notice(hole)}")
+    }
+
     reason = match e {
       holes.LinkedDraft(_) => linked_draft
       io.Error(failure) => failure.unquoted()
@@ -297,6 +310,8 @@ fn keep_draft(edit hole: Hole, text: Str, copy_folder: CopyFolder) {
 fn finish(hole: Hole, text: Str) {
   name = hole.path.display()
   if text == hole.original {
+    remove_draft(hole)
+    if hole.has_changed() { fail Stop { message: change_notice(hole) } }
     Console.print("No errors, and no changes to {name}.")
   } else {
     hole.save(text) catch e {
@@ -304,9 +319,16 @@ fn finish(hole: Hole, text: Str) {
     }
 
     Console.print("No errors. Saved {name}.")
+    remove_draft(hole)
   }
+}
 
+fn remove_draft(hole: Hole) {
   hole.remove_draft() catch e { io.print_error("The draft wasn't removed: {e.unquoted()}") }
+}
+
+fn change_notice(hole: Hole) -> Text {
+  "{hole.path.display()} has changed since it was opened, and hasn't been checked"
 }
 
 fn read_rocks(path: Path) -> RockList {

@@ -1067,3 +1067,10 @@ test "a change to the hole is reported even if another run has a draft, which st
     expect read_file("dh1.txt.draft") == "{anns_stamp}\n{bad}"
   })
 }
+
+test "a folder in the hole's place is a change too" with scenarios {
+  in_project([], () => {
+    expect run_with_edit("dh1.txt", act: _ => write_file("dh1.txt/log", bad)) == stopped(unchecked)
+    expect read_file("dh1.txt.draft") is none
+  })
+}
