@@ -1074,3 +1074,41 @@ test "a folder in the hole's place is a change too" with scenarios {
     expect read_file("dh1.txt.draft") is none
   })
 }
+
+// Starts the checker with an open pipe for its answers, and waits for its question.
+fn start_until_asked_by_lines(hole: Str) -> HostProcess {
+  process = start_command(hole)
+  wait_for(1s, () => process.stderr().ends_with(question))
+  process
+}
+
+const not_kept = "lithcheck: can't keep the draft, so your text was printed instead: "
+
+test "quitting prints my text if its draft was deleted, or another run has dealt with it"
+    with scenarios {
+  (mine, mended, other) = ("# dh1\n" + bad_first, "# dh1\n" + first, "# dh1\n" + bad)
+  other_edit: Text? = each(none, mended, other)
+  in_project([mine], () => {
+    write_file("dh1.txt", "# dh1\n")
+    process = start_until_asked_by_lines("dh1.txt")
+    if other_edit is some(text) {
+      write_file("typed-2", text)
+      _ = run_command("dh1.txt")
+    } else {
+      scenarios.remove_file("dh1.txt.draft")
+    }
+
+    draft = read_file("dh1.txt.draft")
+    expect (draft is not none) == (other_edit == other)
+    if each(true, false) { process.type_text("n\n") } else { process.close_input() }
+
+    ended = result_of(process)
+    expect ended.exit_code == 2 and ended.stdout == mine
+    expect ended.stderr.ends_with(
+      "{question}{not_kept}dh1.txt.draft: it has changed since it was read\n"
+    )
+
+    expect read_file("dh1.txt") == if other_edit == mended { mended } else { "# dh1\n" }
+    expect read_file("dh1.txt.draft") == draft
+  })
+}
