@@ -1112,3 +1112,77 @@ test "quitting prints my text if its draft was deleted, or another run has dealt
     expect read_file("dh1.txt.draft") == draft
   })
 }
+
+// What may happen to a draft of `bad` after it was written.
+table Meddling | keeps_text: Bool {
+  nothing      | true
+  restamp      | true
+  delete       | false
+  empty        | false
+  cut_short    | false
+  add_a_line   | false
+  mend         | false
+  make_folder  | false
+}
+
+fn meddle(meddling: Meddling) {
+  draft = read_file("dh1.draft") else panic("no draft")
+  match meddling {
+    :nothing => {}
+    :restamp => write_file("dh1.draft", "{anns_stamp}\n{bad}")
+    :delete => scenarios.remove_file("dh1.draft")
+    :empty => write_file("dh1.draft", "")
+    :cut_short => write_file("dh1.draft", draft.trim_suffix("clay\n"))
+    :add_a_line => write_file("dh1.draft", draft + "# Ann\n")
+    :mend => write_file("dh1.draft", draft.replace("shael", "shale"))
+    :make_folder => {
+      scenarios.remove_file("dh1.draft")
+      write_file("dh1.draft/dh1", draft)
+    }
+  }
+}
+
+type Quit = say_no | end_input | interrupt
+
+test "however I quit, I'm told that my draft is kept just if it is, and otherwise get my text"
+    with scenarios {
+  (meddling, quit, has_terminal) = (each(Meddling.all), each(Quit.all), each(false, true))
+  in_project([bad], () => {
+    process = if has_terminal { start_until_asked() } else { start_until_asked_by_lines("dh1") }
+    meddle(meddling)
+    draft = read_file("dh1.draft")
+    match (quit, has_terminal) {
+      (:say_no, true) => process.type_text("n\r")
+      (:say_no, false) => process.type_text("n\n")
+      (:end_input, true) => process.type_text("\u{4}")
+      (:end_input, false) => process.close_input()
+      (:interrupt, true) => process.type_text("\u{3}")
+      (:interrupt, false) => process.signal(:int)
+    }
+
+    ended = result_of(process)
+    output = (ended.stdout + ended.stderr).replace("\r\n", "\n")
+    expect output.contains(kept) == meddling.keeps_text
+    expect (output.contains(bad) and output.contains(not_kept)) == not meddling.keeps_text
+    expect ended.exit_code == if meddling.keeps_text { 1 } else { 2 }
+    expect read_file("dh1") == first and read_file("dh1.draft") == draft
+  })
+}
+
+test "if a save fails, I'm told that my text is kept just if it is, and otherwise get it"
+    with scenarios {
+  meddling = each(Meddling.all)
+  in_project([bad], () => {
+    write_file("rocks.txt", "sandstone\nshael\n")
+    scenarios.set_disk_fault(:slow(1s))
+    process = start_command("dh1")
+    wait_for(10m, () => read_file("dh1.draft") is not none)
+    write_file("dh1", "# Ann's\n")
+    meddle(meddling)
+
+    ended = result_of(process)
+    expect ended.stderr.contains("Your text is kept in dh1.draft") == meddling.keeps_text
+    expect ended.stdout == if meddling.keeps_text { "" } else { bad }
+    expect ended.exit_code == 2 and read_file("dh1") == "# Ann's\n"
+  })
+}
