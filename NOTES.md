@@ -2,6 +2,7 @@
 
 ## Open questions about the spec
 - Should a canceled edit exit with 2 if the hole has changed meanwhile? It exits with 1, like any other, but by rule 17 it says that the hole has changed, and not "nothing was changed".
+- Should the text be printed if the draft has gone while the question waited, you reopen it, and the editor then fails without saving? It isn't. The unchanged copy is deleted as README.md says, so that text is then nowhere, though nothing calls it kept.
 
 ## Rules that must always hold
 1. The hole's file is never saved while any line has an error.
@@ -20,7 +21,7 @@
 14. A size that doesn't end with `phi` gets the same answer as before there were sizes in phi.
 15. A size is saved as I typed it, and never rewritten in the other unit.
 16. Nothing that I or my editor saved in the copy's folder is deleted, except as README.md's rule for that folder allows.
-17. I'm never told that my hole is unchanged when it isn't.
+17. I'm never told that my hole is unchanged, or my draft is kept, when it isn't.
 
 ## Other rules that a user would notice
 - Rock names and grain classes are compared without regard to case or spacing. A color's letters have to be capitals.
@@ -45,6 +46,7 @@
 - A draft's first line says which version of the hole it was begun from, and isn't shown in the editor. If the hole has changed since, or that line is missing, the program stops until the draft is deleted or given the first line that the message shows.
 - If the draft is a symbolic link, or the hole is a link to it, the program stops.
 - If the draft can't be written, or another run has changed it, the text is printed on standard output and nothing is saved. The editor's copy and its backups stay too, as unfinished edits. If the edit changed nothing and the hole has changed, the run says that as well.
+- When you quit, or a save fails, the draft counts as kept if all that's below its first line is exactly your text. Otherwise the text is only printed, since the editor's copy has gone by then.
 - If the editor exits with an error, the hole and the draft stay as they were. Anything that it saved is left, with its markers, in the editor's copy, which the message names.
 - The editor's copy is under the hole's folder. If it can't be made there, or the folder is named by a path that isn't UTF-8, the program stops before the editor opens.
 - Each run names the files that other runs on that hole have, or have left, before the editor first opens. It names its own each time the editor closes.

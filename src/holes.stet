@@ -156,6 +156,18 @@ pub fn Hole.keep_draft(edit self, text: Str) {
   @draft = Snapshot { bytes: contents.bytes }
 }
 
+// Fails unless the draft now holds `text`. Another run may have kept it under a newer stamp.
+pub fn Hole.check_draft(self, text: Str) {
+  claim if succeeds {
+    last file_changes.snapshot(@draft_path) returned seen
+      and seen.bytes is some(kept)
+      and kept.cut('\n').1 == text.bytes
+  }
+
+  contents = file_changes.snapshot(@draft_path).bytes else fail io.error(@draft_path, :changed)
+  if contents.cut('\n').1 != text.bytes { fail io.error(@draft_path, :changed) }
+}
+
 // The umask is taken off this, and `share_draft` then takes off any owner's bits that the hole
 // lacks.
 fn Hole.new_draft_mode(self) -> Int {

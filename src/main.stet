@@ -149,6 +149,7 @@ Options is cli.Cli { hole as "HOLE", rocks as "--rocks FILE" }
 
 const default_rocks: Path = "rocks.txt"
 const linked_draft = "the draft is a link, or the hole is a link to it. Remove the link"
+const printed_instead = "can't keep the draft, so your text was printed instead"
 
 // A reason to stop, other than errors in the log.
 type Stop { message: Text }
@@ -167,6 +168,8 @@ fn main() -> u8 {
     io.report(2, "lithcheck: {system.unquoted_line(message)}")
   }
 }
+
+spec fn is_edit_confirmed() -> Bool { Hole.check_draft returned _ or io.write_stdout called }
 
 fn run(path: Path, folder: Path, rocks_path: Path) -> u8 {
   // Nothing that can fail comes between an edit and the attempt to keep it, unless it cancels.
@@ -194,6 +197,12 @@ fn run(path: Path, folder: Path, rocks_path: Path) -> u8 {
         }
     }
   }
+
+  // After quitting or a failed save, the edit is found still in the draft, or else it's printed.
+  claim after questions.wants_to_reopen returned false { is_edit_confirmed() }
+  claim after Hole.save failed _ { is_edit_confirmed() }
+  claim before Hole.check_draft(hole, text) { is_named_hole(hole) and is_latest_edit(text) }
+  claim before io.write_stdout(text) { is_latest_edit(text) }
 
   // Only a blank edit cancels.
   claim every cancels(_, _, edited) returned is_canceled {
@@ -257,6 +266,7 @@ fn run(path: Path, folder: Path, rocks_path: Path) -> u8 {
 
     for line_number, fault in faults { io.print_error("line {line_number}: {fault.message}") }
     if not questions.wants_to_reopen() {
+      confirm_draft(hole, text)
       io.print_error("Not saved. The draft is kept in {hole.draft_path.display()}.")
       return 1
     }
@@ -301,10 +311,19 @@ fn keep_draft(edit hole: Hole, text: Str, copy_folder: CopyFolder) {
       io.Error(failure) => failure.unquoted()
     }
 
-    fail Stop { message: "can't keep the draft, so your text was printed instead: {reason}" }
+    fail Stop { message: "{printed_instead}: {reason}" }
   }
 
   copy_folder.remove_copy()
+}
+
+// The draft may have been changed or removed since it was written. If so, this prints the text and
+// stops.
+fn confirm_draft(hole: Hole, text: Str) {
+  hole.check_draft(text) catch e {
+    io.write_stdout(text)
+    fail Stop { message: "{printed_instead}: {e.unquoted()}" }
+  }
 }
 
 fn finish(hole: Hole, text: Str) {
@@ -315,6 +334,7 @@ fn finish(hole: Hole, text: Str) {
     Console.print("No errors, and no changes to {name}.")
   } else {
     hole.save(text) catch e {
+      confirm_draft(hole, text)
       fail Stop { message: "{e.unquoted()}. Your text is kept in {hole.draft_path.display()}" }
     }
 

@@ -1,6 +1,7 @@
 // Asks the geologist whether to go on.
 import io
 import screen_io
+import sockets
 import system
 import terminal
 import extra/prompt
@@ -22,7 +23,16 @@ fn ask_at_terminal() -> Bool {
   terminal.prompt(screen => with screen_io.ScreenIo = screen { prompt.confirm(question, true) })
 }
 
+// Here Ctrl-C is a signal, and would otherwise end the run before it had looked at its draft.
 fn ask_by_lines() -> Bool {
+  (answer, _) = sockets.until_signal([:int], 5s, () => {
+    read_answer() catch io.Error { reason: :canceled, .. } { false }
+  })
+
+  answer
+}
+
+fn read_answer() -> Bool {
   loop {
     io.print_error("{question} [Y/n]")
     answer = io.read_stdin_line(system.no_limit) else return false
