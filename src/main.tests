@@ -1186,3 +1186,21 @@ test "if a save fails, I'm told that my text is kept just if it is, and otherwis
     expect ended.exit_code == 2 and read_file("dh1") == "# Ann's\n"
   })
 }
+
+// Every file on the machine, with what it holds.
+fn all_files() -> List<(Text, Text?)> { left_in(".").map(name => (name, read_file(name))) }
+
+test "a draft's name is refused, and the hole's own resumes it" with scenarios {
+  in_project([bad_first, first], () => {
+    expect run_command("dh1.txt").exit_code == 1
+    files = all_files()
+    expect run_command("dh1.txt.draft")
+      == stopped("dh1.txt.draft has a draft's name. Give the hole's name instead")
+    expect all_files() == files
+
+    expect run_command("dh1.txt") == CommandResult {
+      stdout: "No errors. Saved dh1.txt.\n",
+      stderr: "Resuming the draft in dh1.txt.draft.\n",
+    }
+  })
+}
