@@ -1204,3 +1204,20 @@ test "a draft's name is refused, and the hole's own resumes it" with scenarios {
     }
   })
 }
+
+test "whatever a hole is called, it opens, and the draft that it leaves doesn't" with scenarios {
+  hole = each("draft", "dh1.draft.txt", "old.draft/dh1.txt", "dh1.drafts", ".dh1", "grès")
+  (start, end) = (each("", "./", "old.draft/../"), each("", "/", "/."))
+  in_project([bad, good], () => {
+    write_file("old.draft/dh0.txt", first)
+    expect run_command(hole).exit_code == 1
+    draft = left_in(".").first_where(name => name.starts_with(hole) and read_file(name) is not none)
+
+    files = all_files()
+    expect run_command("{start}{draft else panic("no draft")}{end}").exit_code == 2
+    expect all_files() == files
+
+    expect run_command(hole).exit_code == 0
+    expect read_file(hole) == good
+  })
+}
