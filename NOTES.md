@@ -44,6 +44,7 @@
 - If you can't write a colleague's draft, the program stops before the editor opens. A read-only draft of your own is made writable.
 - Enter reopens the draft. Ctrl-C, Ctrl-D or the end of the input quits. With no terminal, answers are read as lines from standard input.
 - A draft's first line says which version of the hole it was begun from, and isn't shown in the editor. If the hole has changed since, or that line is missing, the program stops until the draft is deleted or given the first line that the message shows.
+- Only the name that you give is refused for ending with `.draft`, in lower case. A link to another hole's draft opens like any other file.
 - If the draft is a symbolic link, or the hole is a link to it, the program stops.
 - If the draft can't be written, or another run has changed it, the text is printed on standard output and nothing is saved. The editor's copy and its backups stay too, as unfinished edits. If the edit changed nothing and the hole has changed, the run says that as well.
 - When you quit, or a save fails, the draft counts as kept if all that's below its first line is exactly your text. Otherwise the text is only printed, since the editor's copy has gone by then.

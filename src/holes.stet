@@ -55,6 +55,8 @@ fn draft_path_of(path: Path) -> Path {
   "{path}.draft"
 }
 
+pub fn has_draft_name(path: Path) -> Bool { path.text().ends_with(".draft") }
+
 fn is_draft_linked(path: Path, draft_path: Path) -> Bool {
   if file_details.metadata(draft_path, follow: false)?.kind == :link { return true }
 

@@ -211,6 +211,10 @@ fn run(path: Path, folder: Path, rocks_path: Path) -> u8 {
 
   claim before cancels(_, _, edited) { is_latest_edit(edited) }
 
+  if holes.has_draft_name(path) {
+    fail Stop { message: "{path.display()} has a draft's name. Give the hole's name instead" }
+  }
+
   // Otherwise a mistyped folder would only be noticed once the log had been typed in.
   if io.stat(folder) is none { fail io.error(folder, :missing) }
   if path.text().ends_with("/") { fail io.error(path, :is_folder) }
