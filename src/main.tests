@@ -1221,3 +1221,16 @@ test "whatever a hole is called, it opens, and the draft that it leaves doesn't"
     expect read_file(hole) == good
   })
 }
+
+test "the marker above a last line with no ending suits a Windows log too" with scenarios {
+  top = "0 | 1 | shale | N5 | 0.002 | clay"
+  wrong = "1 | 2 | shale | N5 | 0.25 | clay"
+  (above, ending) = each((top + "\r\n", "\r\n"), (top + "\n", "\n"), (Text(""), "\n"))
+  shown = "{above}!! this size is medium sand{ending}{wrong}"
+  in_project([above + wrong, shown.replace("0.25", "0.002")], () => {
+    write_file("dh1.txt", above + wrong)
+    expect run_command("dh1.txt", input: "y\n").exit_code == 0
+    expect read_file("shown-2") == shown
+    expect read_file("dh1.txt") == above + wrong.replace("0.25", "0.002")
+  })
+}
