@@ -73,6 +73,25 @@ test "markers make no difference to what an editor's habits do to a draft" (
   expect marked.unmark(resaved(marked.text, habit)) == resaved(text, habit)
 }
 
+// Whether any line of `text` ends with CR LF, and whether any ends with LF alone.
+fn endings_of(text: Str) -> (Bool, Bool) {
+  (text.contains("\r\n"), text.count("\n") > text.count("\r\n"))
+}
+
+// An editor tells a Windows file by its endings, and one that's different changes how it shows all.
+test "markers bring no kind of line ending that a draft doesn't have" (
+  pieces: List<(Piece, Bool)>,
+  habit: Habit,
+) {
+  text = resaved(pieces.map(((piece, _)) => piece.text).join(""), habit)
+  shown = mark(text, faults_at(pieces, "x")).text
+  if text.has('\n') {
+    expect endings_of(shown) == endings_of(text)
+  } else {
+    expect not shown.contains("\r\n")
+  }
+}
+
 test "any draft comes back exactly" (pieces: List<(Piece, Bool)>, message: Text?) {
   text = pieces.map(((piece, _)) => piece.text).join("")
   faults = faults_at(pieces, message else "x")
