@@ -54,4 +54,4 @@
 - Like the draft, the copy goes by the name that you give, so a hole that's a link has its own. A folder that can't be searched for copies gets a warning, and the run goes on.
 - The rule for the copy's folder also covers the files in any folder that's made inside it. A link counts as a file, and isn't followed. Empty folders aren't named, and go with the copy's folder.
 - The helper files are an empty one with a name like tmp-81-5-207-44, and a hidden part of a copy that a killed run was writing.
-- A file that isn't UTF-8 isn't opened. A line with U+FFFD (which replaces other bytes that the editor saves) or a lone carriage return is an error, even in a comment. The one exception is a carriage return that ends the file.
+- A file that isn't UTF-8 isn't opened. A line with U+FFFD (which replaces other bytes that the editor saves) or a lone carriage return is an error, even in a comment. The one exception is a carriage return that ends the file, and a marker doesn't take that for a line ending.

@@ -34,25 +34,33 @@ fn cut_head(text: Str) -> (Str, Str) {
   (text[..text.size - body.size], body)
 }
 
-// Whether `marker` is two or more !s, a space and the message on one line, and ends as `line` does.
-spec fn is_marker(marker: [u8], message: [u8], line: [u8]) -> Bool {
-  rest = " " + message.replace("\n", " ") + if line.ends_with("\r") { "\r".bytes } else { [] }
+// Whether `marker` is two or more !s, a space and the message on one line, and then a CR if it's to
+// end with CR LF.
+spec fn is_marker(marker: [u8], message: [u8], is_crlf: Bool) -> Bool {
+  rest = " " + message.replace("\n", " ") + if is_crlf { "\r".bytes } else { [] }
   marker.ends_with(rest)
     and marker.size >= rest.size + 2
     and every at in 0..marker.size - rest.size { marker[at] == '!' }
 }
 
-// Whether `shown` is `lines`, with one marker just above each that has a fault, and nothing else.
-pub spec fn is_marking(shown: [[u8]], lines: [[u8]], faults: Faults) -> Bool {
-  line = lines.last() else return shown.is_empty()
-  if shown.last() != line { return false }
+// A marker ends as its line does. The last of `lines` has no ending, so its marker ends as the line
+// before it does, or with LF if there's none.
+spec fn needs_crlf(lines: [[u8]], index: Int) -> Bool {
+  at = min(index, lines.size - 2)
+  at >= 0 and lines[at].ends_with("\r")
+}
 
-  lines_above = lines[..lines.size - 1]
-  shown_above = shown[..shown.size - 1]
-  fault = faults.get(lines.size) else return is_marking(shown_above, lines_above, faults)
-  shown_above.last() is some(marker)
-    and is_marker(marker, fault.marker, line)
-    and is_marking(shown_above[..shown_above.size - 1], lines_above, faults)
+// Whether `shown` is the first `count` of `lines`, with one marker just above each that has a
+// fault, and nothing else.
+pub spec fn is_marking(shown: [[u8]], lines: [[u8]], count: Int, faults: Faults) -> Bool {
+  if count <= 0 { return shown.is_empty() }
+  if count > lines.size or shown.last() != lines[count - 1] { return false }
+
+  above = shown[..shown.size - 1]
+  fault = faults.get(count) else return is_marking(above, lines, count - 1, faults)
+  above.last() is some(marker)
+    and is_marker(marker, fault.marker, needs_crlf(lines, count - 1))
+    and is_marking(above[..above.size - 1], lines, count - 1, faults)
 }
 
 spec fn has_line(lines: [[u8]], trimmed: [u8]) -> Bool {
@@ -62,7 +70,7 @@ spec fn has_line(lines: [[u8]], trimmed: [u8]) -> Bool {
 pub fn mark(text: Str, faults: Faults) -> Marked {
   claim result.unmark(result.text) == text
   claim head_of(result.text) == head_of(text)
-  claim is_marking(lines_of(result.text), lines_of(text), faults)
+  claim is_marking(lines_of(result.text), lines_of(text), lines_of(text).size, faults)
 
   // So whatever is typed in the editor, `unmark` takes out just the lines that this call added.
   claim every line: List<u8> {
@@ -79,7 +87,7 @@ pub fn mark(text: Str, faults: Faults) -> Marked {
     invariant every marker in markers { not written.has(marker) }
     invariant only(marked, written) == lines[..index]
     invariant every each in marked { written.has(each.trim_end()) or markers.has(each.trim_end()) }
-    invariant is_marking(marked, lines[..index], faults)
+    invariant is_marking(marked, lines, index, faults)
     invariant every marker in markers { has_line(marked, marker) }
     invariant if index > 0 {
       marked.size > 0 and not marked[0].starts_with(bom)
@@ -88,7 +96,13 @@ pub fn mark(text: Str, faults: Faults) -> Marked {
     }
 
     if faults.get(index + 1) is some(fault) {
-      marker = marker_above(line, fault.marker, written)
+      is_crlf = if index < lines.size - 1 {
+        line.ends_with("\r")
+      } else {
+        index > 0 and lines[index - 1].ends_with("\r")
+      }
+
+      marker = new_marker(fault.marker, is_crlf, written)
       markers.add(marker.trim_end().bytes)
       marked.push(marker)
     }
@@ -106,13 +120,13 @@ pub fn mark(text: Str, faults: Faults) -> Marked {
   Marked { text: head + marked.join("\n"), markers }
 }
 
-// Returns a line that ends as `line` does, and that's unlike all the lines that were written.
-fn marker_above(line: Str, message: Str, written: Set<List<u8>>) -> Text {
+// Returns a line that's unlike all the lines that were written.
+fn new_marker(message: Str, is_crlf: Bool, written: Set<List<u8>>) -> Text {
   claim not result.has('\n') and not written.has(result.trim_end())
-  claim is_marker(result, message, line)
+  claim is_marker(result, message, is_crlf)
 
   var marker = prefix + message.replace("\n", " ")
-  if line.ends_with("\r") { marker.push('\r') }
+  if is_crlf { marker.push('\r') }
   while written.has(marker.trim_end()) { marker = "!" + marker }
   marker
 }

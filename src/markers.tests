@@ -12,6 +12,12 @@ test "a marker goes above each faulty line, and ends as that line does" {
   expect marking("a\n", []).text == "a\n"
 }
 
+test "a marker above a last line with no ending ends as the line before it does" {
+  expect marking("a\nb\r\nc", [(3, "x")]).text == "a\nb\r\n!! x\r\nc"
+  expect marking("a\r\nb\nc", [(3, "x")]).text == "a\r\nb\n!! x\nc"
+  expect marking("a\nb\r", [(2, "x")]).text == "a\n!! x\nb\r"
+}
+
 test "a byte-order mark stays at the start of the file" {
   expect marking("\u{feff}a", [(1, "x")]).text == "\u{feff}!! x\na"
 
