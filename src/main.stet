@@ -84,6 +84,8 @@ spec fn is_edit_kept() -> Bool {
 }
 
 claim before Hole.keep_draft(hole, text) { is_named_hole(hole) and is_latest_edit(text) }
+claim before Hole.check_draft(hole, text) { is_named_hole(hole) and is_latest_edit(text) }
+claim before io.write_stdout(text) { is_latest_edit(text) }
 claim before questions.wants_to_reopen() { is_edit_kept() }
 claim before Hole.save(_, _) { is_edit_kept() }
 
@@ -201,8 +203,6 @@ fn run(path: Path, folder: Path, rocks_path: Path) -> u8 {
   // After quitting or a failed save, the edit is found still in the draft, or else it's printed.
   claim after questions.wants_to_reopen returned false { is_edit_confirmed() }
   claim after Hole.save failed _ { is_edit_confirmed() }
-  claim before Hole.check_draft(hole, text) { is_named_hole(hole) and is_latest_edit(text) }
-  claim before io.write_stdout(text) { is_latest_edit(text) }
 
   // Only a blank edit cancels.
   claim every cancels(_, _, edited) returned is_canceled {
