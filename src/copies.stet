@@ -74,6 +74,8 @@ fn remove_if_unused(folder: Path) {
   }
 
   {
+    if io.stat_no_follow(folder)?.kind != :folder { return }
+
     entries = io.walk(folder, _ => true)
     if entries.any(is_work) { return }
 

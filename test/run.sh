@@ -159,3 +159,9 @@ cmp good holes/dh1
 rm odd/*/.link odd/*/.#lock odd/*/pipe odd/*/"$latin1"
 expect_exit 0 true odd/dh1
 [ -z "$(ls -A odd)" ]
+
+# Nothing is tidied through a link that's named like a copy's folder.
+mkdir -p odd/boxes/empty
+ln -s boxes odd/dh1.unfinished-00000000
+expect_exit 0 true odd/dh1
+[ -d odd/boxes/empty ]
