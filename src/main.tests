@@ -408,8 +408,14 @@ test "however two runs take turns at the disk, neither loses its line or saves a
       runs = lines.map(line => start_command("APPEND={line} dh1", piped_input: []))
       for run in runs { expect run.wait_for_exit(1h) is some(0..=2) }
 
-      // A run leaves its copy just when it has had to print its text.
-      printed = runs.map(run => run.stdout()).filter(output => output.starts_with(first))
+      // A run leaves its copy just when it has had to print its text because it couldn't write its
+      // draft. If the other run resumed that draft, it was written, and the copy went then.
+      var printed = List<Text>()
+      for index, run in runs {
+        is_taken_over = runs[1 - index].stderr().contains("Resuming the draft")
+        if run.stdout().starts_with(first) and not is_taken_over { printed.push(run.stdout()) }
+      }
+
       left = left_in(".").filter(name => name.contains("unfinished"))
       expect left.filter(name => name.ends_with(".txt")).filter_map(read_file).sorted()
         == printed.sorted()
@@ -948,7 +954,15 @@ test "wherever a run is killed or its disk fails, no helper file is named or out
     simulate(() => { _ = run_command("dh1") })
     files = left_in(".").filter(name => name.ends_with("-draft.txt"))
     scenarios.remove_file("dh1.draft")
-    expect_left_until_deleted("dh1", files)
+    expect run_command("dh1").stderr == notices("dh1", files)
+    if files.is_empty() {
+      expect not left_in(".").any(name => name.contains("unfinished"))
+    }
+
+    // The simulation may cut the power after any later run. That undoes a copy that was never
+    // synced, and so never given to the editor, which mustn't be taken for that run's doing.
+    power_loss()
+    expect_left_until_deleted("dh1", files.filter(file => read_file(file) is not none))
   })
 }
 
