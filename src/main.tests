@@ -63,6 +63,37 @@ fn in_project(typed: [Text], scene: fn()) {
   )
 }
 
+// Starts a run on `hole`, and holds its editor open for a minute once that has saved what's typed.
+// Returns the run, and the path of the editor's copy.
+fn start_editing(hole: Str) -> (HostProcess, Text) {
+  earlier = left_in(".")
+  write_file("editor-waits", "")
+  process = start_command(hole, piped_input: [])
+  scenarios.wait(1s)
+  scenarios.remove_file("editor-waits")
+  file = left_in(".").first_where(name => name.ends_with("-draft.txt") and not earlier.has(name))
+  (process, file else panic("no copy"))
+}
+
+// Starts a run on `hole`, and waits for its question. With no terminal, it's answered by a pipe.
+fn start_until_asked(hole: Str, has_terminal: Bool) -> HostProcess {
+  process = start_command(hole, has_terminal: has_terminal)
+  wait_for(1s, () => {
+    if has_terminal {
+      process.terminal_output().contains("[Y/n]")
+    } else {
+      process.stderr().ends_with(question)
+    }
+  })
+
+  process
+}
+
+fn result_of(process: HostProcess) -> CommandResult {
+  exit_code = process.wait_for_exit(1h) else panic("it's still running")
+  CommandResult { exit_code, stdout: process.stdout(), stderr: process.stderr() }
+}
+
 // What the draft holds below its stamp.
 fn draft_text() -> Text? { try (try read_file("dh1.draft")).cut('\n').1 }
 
@@ -257,17 +288,10 @@ test "a draft that's already blank doesn't empty its hole" with scenarios {
   })
 }
 
-// Starts the checker at a terminal, and waits for its question.
-fn start_until_asked() -> HostProcess {
-  process = start_command("dh1", has_terminal: true)
-  wait_for(1s, () => process.terminal_output().contains("[Y/n]"))
-  process
-}
-
 test "at a terminal, Enter reopens the draft, and a rock can be added to the list meanwhile"
     with scenarios {
   in_project([bad], () => {
-    process = start_until_asked()
+    process = start_until_asked("dh1", has_terminal: true)
     write_file("rocks.txt", "sandstone\nshael")
     process.type_text("\r")
     expect process.wait_for_exit(1m) == 0
@@ -279,7 +303,7 @@ test "at a terminal, Enter reopens the draft, and a rock can be added to the lis
 test "at a terminal, no, Ctrl-C and Ctrl-D all keep the draft" with scenarios {
   keys = each("n\r", "\u{3}", "\u{4}")
   in_project([bad], () => {
-    process = start_until_asked()
+    process = start_until_asked("dh1", has_terminal: true)
     process.type_text(keys)
     expect process.wait_for_exit(1m) == 1
     expect read_file("dh1") == first
@@ -289,7 +313,7 @@ test "at a terminal, no, Ctrl-C and Ctrl-D all keep the draft" with scenarios {
 
 test "the draft survives a power cut while the question is open" with scenarios {
   in_project([bad], () => {
-    _ = start_until_asked()
+    _ = start_until_asked("dh1", has_terminal: true)
     power_loss()
     expect draft_text() == bad
   })
@@ -298,9 +322,7 @@ test "the draft survives a power cut while the question is open" with scenarios 
 test "a text that can't be kept is printed, and stays as an unfinished edit" with scenarios {
   text = each(good, bad)
   in_project([text], () => {
-    write_file("editor-waits", "")
-    process = start_command("dh1")
-    wait_for(1s, () => read_file("shown-1") is not none)
+    (process, _) = start_editing("dh1")
     write_file("dh1.draft", "someone else's")
     expect process.wait_for_exit(1h) == 2
     expect process.stdout() == text
@@ -318,9 +340,7 @@ test "a text that can't be kept is printed, and stays as an unfinished edit" wit
 test "a change that's made during the edit isn't overwritten, then or by the next run"
     with scenarios {
   in_project([good], () => {
-    write_file("editor-waits", "")
-    process = start_command("dh1")
-    wait_for(1s, () => read_file("shown-1") is not none)
+    (process, _) = start_editing("dh1")
     write_file("dh1", "# Ann's\n")
     expect process.wait_for_exit(1h) == 2
     expect process.stderr().ends_with("Your text is kept in dh1.draft\n")
@@ -383,10 +403,8 @@ test "a file with no stamp isn't taken for a draft, and is left as it is" with s
 test "of two runs at once, neither loses its text" with scenarios {
   texts = [each(good, bad) + "# Ann\n", each(good, bad) + "# Bob\n"]
   in_project(texts, () => {
-    write_file("editor-waits", "")
-    ann = start_command("dh1", piped_input: [])
-    wait_for(1s, () => read_file("shown-1") is not none)
-    bob = start_command("dh1", piped_input: [])
+    (ann, _) = start_editing("dh1")
+    (bob, _) = start_editing("dh1")
     for index, process in [ann, bob] {
       expect process.wait_for_exit(1h) is not none
       expect process.exit_code() != 0 or read_file("dh1") == texts[index]
@@ -675,17 +693,6 @@ test "nothing is saved if the editor is missing or fails" with scenarios {
   })
 }
 
-// Starts a run whose editor saves `text` and stays open, and waits until it has saved.
-fn start_editing(hole: Str, text: Str) -> HostProcess {
-  run = left_in(".").count(name => name.starts_with("shown-")) + 1
-  write_file("typed-{run}", text)
-  write_file("editor-waits", "")
-  process = start_command(hole, piped_input: [])
-  scenarios.wait(1s)
-  scenarios.remove_file("editor-waits")
-  process
-}
-
 // Runs the checker on `hole` with no edit, and returns the copies that it names.
 fn copies_named(hole: Str) -> List<Text> {
   ended = run_command(hole)
@@ -699,9 +706,9 @@ fn copies_named(hole: Str) -> List<Text> {
 test "after a kill or a power cut, the hole's runs name the copy until it's deleted"
     with scenarios {
   is_killed = each(true, false)
-  in_project([], () => {
+  in_project([good], () => {
     write_file("holes/dh4", first)
-    process = start_editing("holes/dh3", good)
+    (process, _) = start_editing("holes/dh3")
     if is_killed { process.signal(:kill) } else { power_loss() }
 
     [file] = copies_named("holes/dh3") else panic("expected one copy")
@@ -720,12 +727,13 @@ test "after a kill or a power cut, the hole's runs name the copy until it's dele
 
 test "each copy gets one line, whether its run was killed, had a failed editor or is still going"
     with scenarios {
-  in_project(["# failed\n"], () => {
+  in_project(["# failed\n", "# killed\n", "# going\n"], () => {
     write_file("editor-fails", "")
     expect run_command("dh1").exit_code == 2
     scenarios.remove_file("editor-fails")
-    start_editing("dh1", "# killed\n").signal(:kill)
-    going = start_editing("dh1", "# going\n")
+    (killed, _) = start_editing("dh1")
+    killed.signal(:kill)
+    (going, _) = start_editing("dh1")
 
     files = copies_named("dh1")
     expect files.filter_map(read_file).sorted() == ["# failed\n", "# going\n", "# killed\n"]
@@ -738,25 +746,6 @@ test "each copy gets one line, whether its run was killed, had a failed editor o
     expect copies_named("dh1").filter_map(read_file).sorted()
       == ["", "", "# failed\n", "# killed\n"]
   })
-}
-
-// Runs the checker on `hole`, and calls `act` with the path of the copy while the editor is open.
-fn run_with_edit(hole: Str, input: Str = "", act: fn(Str)) -> CommandResult {
-  earlier = left_in(".")
-  write_file("editor-waits", "")
-  process = start_command(hole, piped_input: input.bytes)
-  scenarios.wait(1s)
-  scenarios.remove_file("editor-waits")
-  file = left_in(".").first_where(name => name.ends_with(".txt") and not earlier.has(name))
-  act(file else panic("no copy"))
-  ended = result_of(process)
-  scenarios.remove_file("editor-fails")
-  ended
-}
-
-fn result_of(process: HostProcess) -> CommandResult {
-  exit_code = process.wait_for_exit(1h) else panic("it's still running")
-  CommandResult { exit_code, stdout: process.stdout(), stderr: process.stderr() }
 }
 
 // The path of `name` in the folder of the copy `file`. COPY stands for the copy's own name.
@@ -784,12 +773,11 @@ fn expect_left_until_deleted(hole: Str, files: [Text]) {
 test "a log that's saved beside the copy stays, whatever its name" with scenarios {
   name = each("dh1.log", "dh1", "DH1.TXT", "mine.txt", "COPY.new")
   in_project([], () => {
-    var saved = ""
-    ended = run_with_edit("dh1.txt", act: file => {
-      saved = beside(file, name)
-      write_file(saved, first)
-    })
+    (process, file) = start_editing("dh1.txt")
+    saved = beside(file, name)
+    write_file(saved, first)
 
+    ended = result_of(process)
     expect read_file(saved) == first
     expect ended == CommandResult {
       stdout: "No errors, and no changes to dh1.txt.\n",
@@ -805,14 +793,13 @@ test "what a failed editor rescued or renamed stays, and so does any copy beside
   (name, is_renamed) =
     each((".COPY.swp", false), ("COPY.save", false), ("COPY~", true), ("mine.txt", true))
   in_project([], () => {
-    var left = List<Text>()
-    ended = run_with_edit("dh1.txt", act: file => {
-      left.push(beside(file, name))
-      write_file(left[0], first)
-      if is_renamed { scenarios.remove_file(file) } else { left.push(file) }
-      write_file("editor-fails", "")
-    })
+    (process, file) = start_editing("dh1.txt")
+    var left: List<Text> = [beside(file, name)]
+    write_file(left[0], first)
+    if is_renamed { scenarios.remove_file(file) } else { left.push(file) }
+    write_file("editor-fails", "")
 
+    ended = result_of(process)
     expect read_file(left[0]) == first
     expect ended == CommandResult {
       exit_code: 2,
@@ -820,19 +807,19 @@ test "what a failed editor rescued or renamed stays, and so does any copy beside
     }
 
     expect read_file("dh1.txt") is none and read_file("dh1.txt.draft") is none
+    scenarios.remove_file("editor-fails")
     expect_left_until_deleted("dh1.txt", left)
   })
 }
 
 test "a helper file isn't one any more if a log is saved in it" with scenarios {
   in_project([], () => {
-    var helper = ""
-    ended = run_with_edit("dh1", act: file => {
-      helper = file.trim_suffix("-draft.txt")
-      expect read_file(helper) == ""
-      write_file(helper, good)
-    })
+    (process, file) = start_editing("dh1")
+    helper = file.trim_suffix("-draft.txt")
+    expect read_file(helper) == ""
+    write_file(helper, good)
 
+    ended = result_of(process)
     expect ended.stderr == notices("dh1", [helper])
     expect_left_until_deleted("dh1", [helper])
   })
@@ -840,11 +827,11 @@ test "a helper file isn't one any more if a log is saved in it" with scenarios {
 
 test "a backup goes with the copy if the editor ends well" with scenarios {
   in_project([], () => {
-    ended = run_with_edit("dh1.txt", act: file => {
-      write_file("{file}~", read_file(file) else panic("no copy"))
-      write_file(file, first)
-    })
+    (process, file) = start_editing("dh1.txt")
+    write_file("{file}~", read_file(file) else panic("no copy"))
+    write_file(file, first)
 
+    ended = result_of(process)
     expect ended == CommandResult { stdout: "No errors. Saved dh1.txt.\n" }
     expect read_file("dh1.txt") == first
     expect not left_in(".").any(name => name.contains("unfinished"))
@@ -880,39 +867,39 @@ test "whatever is done in the copy's folder, all that should stay does, and is n
   is_failing: Bool,
 ) with scenarios {
   in_project([], () => {
-    var files = Map<Text, Text>(), the_copy = ""
-    ended = run_with_edit("dh1", act: file => {
-      the_copy = file
-      files[file] = first
-      for step in steps {
-        (spot, text) = match step {
-          :save(to, contents) => (to, Text(contents.text))
-          :move_copy(_) | :delete_copy => {
-            moved = files.swap_remove(file) else continue
-            scenarios.remove_file(file)
-            :move_copy(to) = step else continue
-            (to, moved)
-          }
+    (process, file) = start_editing("dh1")
+    var files = Map<Text, Text>()
+    files[file] = first
+    for step in steps {
+      (spot, text) = match step {
+        :save(to, contents) => (to, Text(contents.text))
+        :move_copy(_) | :delete_copy => {
+          moved = files.swap_remove(file) else continue
+          scenarios.remove_file(file)
+          :move_copy(to) = step else continue
+          (to, moved)
         }
-
-        write_file(beside(file, spot.pattern), text)
-        files[beside(file, spot.pattern)] = text
       }
 
-      if is_failing { write_file("editor-fails", "") }
-    })
+      write_file(beside(file, spot.pattern), text)
+      files[beside(file, spot.pattern)] = text
+    }
 
-    if not is_failing and files.has(the_copy) {
-      files.retain((file, _) => file != the_copy and not file.ends_with("~"))
-    } else if files.size == 1 and files.get(the_copy) == first {
+    if is_failing { write_file("editor-fails", "") }
+
+    ended = result_of(process)
+    if not is_failing and files.has(file) {
+      files.retain((name, _) => name != file and not name.ends_with("~"))
+    } else if files.size == 1 and files.get(file) == first {
       files.clear()
     }
 
-    for file, text in files { expect read_file(file) == text }
+    for name, text in files { expect read_file(name) == text }
     named = ended.stderr.lines().filter(line => line.starts_with("An unfinished edit"))
     expect named == notices("dh1", files.keys()).lines()
     expect left_in(".").any(name => name.contains("unfinished")) == not files.is_empty()
 
+    scenarios.remove_file("editor-fails")
     scenarios.remove_file("dh1.draft")
     expect_left_until_deleted("dh1", files.keys())
   })
@@ -1025,8 +1012,9 @@ test "a hole that the editor wrote to directly isn't said to have no errors" wit
   is_new = each(true, false)
   in_project([], () => {
     if not is_new { write_file("dh1.txt", first) }
-    expect run_with_edit("dh1.txt", act: _ => write_file("dh1.txt", bad_first))
-      == stopped(unchecked)
+    (process, _) = start_editing("dh1.txt")
+    write_file("dh1.txt", bad_first)
+    expect result_of(process) == stopped(unchecked)
 
     expect read_file("dh1.txt") == bad_first
     expect left_in(".").filter(name => name.starts_with("dh1.txt")) == ["dh1.txt"]
@@ -1048,11 +1036,11 @@ test "whatever happens to the hole during an edit, I'm only told that it's uncha
   is_blanked = each(false, true)
   in_project([], () => {
     set_file("dh1.txt", before)
-    ended = run_with_edit("dh1.txt", act: file => {
-      set_file("dh1.txt", after)
-      if is_blanked { write_file(file, "") }
-    })
+    (process, file) = start_editing("dh1.txt")
+    set_file("dh1.txt", after)
+    if is_blanked { write_file(file, "") }
 
+    ended = result_of(process)
     expect ended == match (after == before, is_blanked) {
       (true, false) => CommandResult { stdout: "No errors, and no changes to dh1.txt.\n" }
       (true, true) => CommandResult { exit_code: 1, stderr: canceled }
@@ -1071,11 +1059,11 @@ test "whatever happens to the hole during an edit, I'm only told that it's uncha
 test "a change to the hole is reported even if another run has a draft, which stays"
     with scenarios {
   in_project([], () => {
-    ended = run_with_edit("dh1.txt", act: _ => {
-      write_file("dh1.txt", "# Ann's\n")
-      write_file("dh1.txt.draft", "{anns_stamp}\n{bad}")
-    })
+    (process, _) = start_editing("dh1.txt")
+    write_file("dh1.txt", "# Ann's\n")
+    write_file("dh1.txt.draft", "{anns_stamp}\n{bad}")
 
+    ended = result_of(process)
     expect ended.exit_code == 2 and ended.stderr.lines().has("lithcheck: {unchecked}")
     expect read_file("dh1.txt") == "# Ann's\n"
     expect read_file("dh1.txt.draft") == "{anns_stamp}\n{bad}"
@@ -1084,16 +1072,11 @@ test "a change to the hole is reported even if another run has a draft, which st
 
 test "a folder in the hole's place is a change too" with scenarios {
   in_project([], () => {
-    expect run_with_edit("dh1.txt", act: _ => write_file("dh1.txt/log", bad)) == stopped(unchecked)
+    (process, _) = start_editing("dh1.txt")
+    write_file("dh1.txt/log", bad)
+    expect result_of(process) == stopped(unchecked)
     expect read_file("dh1.txt.draft") is none
   })
-}
-
-// Starts the checker with an open pipe for its answers, and waits for its question.
-fn start_until_asked_by_lines(hole: Str) -> HostProcess {
-  process = start_command(hole)
-  wait_for(1s, () => process.stderr().ends_with(question))
-  process
 }
 
 const not_kept = "lithcheck: can't keep the draft, so your text was printed instead: "
@@ -1104,7 +1087,7 @@ test "quitting prints my text if its draft was deleted, or another run has dealt
   other_edit: Text? = each(none, mended, other)
   in_project([mine], () => {
     write_file("dh1.txt", "# dh1\n")
-    process = start_until_asked_by_lines("dh1.txt")
+    process = start_until_asked("dh1.txt", has_terminal: false)
     if other_edit is some(text) {
       write_file("typed-2", text)
       _ = run_command("dh1.txt")
@@ -1162,7 +1145,7 @@ test "however I quit, I'm told that my draft is kept just if it is, and otherwis
     with scenarios {
   (meddling, quit, has_terminal) = (each(Meddling.all), each(Quit.all), each(false, true))
   in_project([bad], () => {
-    process = if has_terminal { start_until_asked() } else { start_until_asked_by_lines("dh1") }
+    process = start_until_asked("dh1", has_terminal)
     meddle(meddling)
     draft = read_file("dh1.draft")
     match (quit, has_terminal) {
