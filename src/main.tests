@@ -16,7 +16,7 @@ const marker = "!! the rock isn't on the project's list"
 const marked = first + "{marker}\n" + bad[first.size..]
 const report = "line 2: {fault}\n"
 const question = "Reopen the draft with the errors marked? No quits and keeps it. [Y/n]\n"
-const kept = "Not saved. The draft is kept in dh1.draft.\n"
+const kept = "Not saved. The draft is kept in dh1.txt.draft.\n"
 const canceled = "The text was empty, so nothing was changed.\n"
 const remedy = "Delete the draft, or bring it up to date and make this its first line"
 const anns_stamp = "# lithcheck draft of version 5fbf973d4f535230"  // for "# Ann's\n"
@@ -48,15 +48,17 @@ fn run_editor() -> u8 {
   if io.exists("editor-fails") { 1 } else { 0 }
 }
 
-// Runs a scene in a project whose hole has one interval. `typed` is what each edit saves.
-fn in_project(typed: [Text], scene: fn()) {
+// Runs a scene in a project whose hole is dh1.txt, which is new if `hole_text` is none. `typed` is
+// what each edit saves.
+fn in_project(typed: [Text], hole_text: Str? = first, scene: fn()) {
   scenarios.run(
     main,
     autostart: false,
     settings: ["EDITOR=edit"],
-    files: [("rocks.txt", "sandstone\nshale\n"), ("dh1", first)],
+    files: [("rocks.txt", "sandstone\nshale\n")],
     other_programs: editor,
     () => {
+      if hole_text is some(text) { write_file("dh1.txt", text) }
       for index, text in typed { write_file("typed-{index + 1}", text) }
       scene()
     },
@@ -95,7 +97,7 @@ fn result_of(process: HostProcess) -> CommandResult {
 }
 
 // What the draft holds below its stamp.
-fn draft_text() -> Text? { try (try read_file("dh1.draft")).cut('\n').1 }
+fn draft_text() -> Text? { try (try read_file("dh1.txt.draft")).cut('\n').1 }
 
 // The files and folders in `folder` and below it.
 fn left_in(folder: Path) -> List<Text> {
@@ -109,26 +111,27 @@ fn stopped(message: Str) -> CommandResult {
 test "a log with no errors is saved as it was written" with scenarios {
   text = each(good, "\u{feff}" + good.replace("\n", "\r\n"), good + "\n  # end")
   in_project([text], () => {
-    expect run_command("dh1") == CommandResult { stdout: "No errors. Saved dh1.\n" }
+    expect run_command("dh1.txt") == CommandResult { stdout: "No errors. Saved dh1.txt.\n" }
     expect read_file("shown-1") == first
-    expect read_file("dh1") == text
+    expect read_file("dh1.txt") == text
   })
 }
 
 test "a log with an error is kept as a draft, and the next run reopens it marked" with scenarios {
   in_project([bad, marked.replace("| shael", "| shale")], () => {
-    expect run_command("dh1") == CommandResult { exit_code: 1, stderr: report + question + kept }
-    expect read_file("dh1") == first
+    expect run_command("dh1.txt")
+      == CommandResult { exit_code: 1, stderr: report + question + kept }
+    expect read_file("dh1.txt") == first
     expect draft_text() == bad
 
-    expect run_command("dh1") == CommandResult {
-      stdout: "No errors. Saved dh1.\n",
-      stderr: "Resuming the draft in dh1.draft.\n",
+    expect run_command("dh1.txt") == CommandResult {
+      stdout: "No errors. Saved dh1.txt.\n",
+      stderr: "Resuming the draft in dh1.txt.draft.\n",
     }
 
     expect read_file("shown-2") == marked
-    expect read_file("dh1") == good
-    expect read_file("dh1.draft") is none
+    expect read_file("dh1.txt") == good
+    expect read_file("dh1.txt.draft") is none
   })
 }
 
@@ -138,29 +141,29 @@ test "the draft is reopened, with fresh markers, until it's right" with scenario
   shifted = "2 | 4 | shale | N 4/ | 0.002 | clay\n"
   typed = [bad, first + "{marker}\n" + shifted, first + "{gap_marker}\n" + good[first.size..]]
   in_project(typed, () => {
-    expect run_command("dh1", input: each("y\ny\n", "\n YES\r\n")) == CommandResult {
-      stdout: "No errors. Saved dh1.\n",
+    expect run_command("dh1.txt", input: each("y\ny\n", "\n YES\r\n")) == CommandResult {
+      stdout: "No errors. Saved dh1.txt.\n",
       stderr: report + question + "line 2: {gap}\n" + question,
     }
 
     expect read_file("shown-2") == marked
     expect read_file("shown-3") == first + "{gap_marker}\n" + shifted
-    expect read_file("dh1") == good
-    expect read_file("dh1.draft") is none
+    expect read_file("dh1.txt") == good
+    expect read_file("dh1.txt.draft") is none
   })
 }
 
 test "search and replace mends a misspelled rock, and leaves no marker behind" with scenarios {
-  in_project([bad], () => {
-    expect run_command("dh2")
-      == CommandResult { exit_code: 1, stderr: report + question + kept.replace("dh1", "dh2") }
+  in_project([bad], hole_text: none, () => {
+    expect run_command("dh1.txt")
+      == CommandResult { exit_code: 1, stderr: report + question + kept }
 
-    expect run_command("FIND=shael REPLACE=shale dh2") == CommandResult {
-      stdout: "No errors. Saved dh2.\n",
-      stderr: "Resuming the draft in dh2.draft.\n",
+    expect run_command("FIND=shael REPLACE=shale dh1.txt") == CommandResult {
+      stdout: "No errors. Saved dh1.txt.\n",
+      stderr: "Resuming the draft in dh1.txt.draft.\n",
     }
 
-    expect read_file("dh2") == good
+    expect read_file("dh1.txt") == good
   })
 }
 
@@ -196,9 +199,9 @@ test "whichever field is wrong, replacing its text throughout leaves only what I
   var fields: List<Text> = ["1.5", "4", "shale", "N 4/", "0.002", "clay"]
   right = replace(edit fields[slip.column], slip.wrong)
   in_project([first + fields.join(" | ") + "\n"], () => {
-    expect run_command("dh1").exit_code == 1
-    ended = run_command("FIND='{slip.wrong}' REPLACE='{right}' dh1")
-    expect read_file("dh1") == good
+    expect run_command("dh1.txt").exit_code == 1
+    ended = run_command("FIND='{slip.wrong}' REPLACE='{right}' dh1.txt")
+    expect read_file("dh1.txt") == good
     expect ended.exit_code == 0
   })
 }
@@ -206,60 +209,59 @@ test "whichever field is wrong, replacing its text throughout leaves only what I
 test "a first line can be mended in an editor that always saves a byte-order mark" with scenarios {
   wrong = first.replace("sandstone", "shael")
   in_project(["\u{feff}{wrong}", "\u{feff}{marker}\n{first}"], () => {
-    expect run_command("dh1", input: "y\n").exit_code == 0
+    expect run_command("dh1.txt", input: "y\n").exit_code == 0
     expect read_file("shown-2") == "\u{feff}{marker}\n{wrong}"
-    expect read_file("dh1") == "\u{feff}{first}"
+    expect read_file("dh1.txt") == "\u{feff}{first}"
   })
 }
 
 test "quitting keeps the draft without its markers, and an unclear answer is asked again"
     with scenarios {
   in_project([bad], () => {
-    expect run_command("dh1", input: "y\nwhat\nn\n") == CommandResult {
+    expect run_command("dh1.txt", input: "y\nwhat\nn\n") == CommandResult {
       exit_code: 1,
       stderr: report + question + report + question + question + kept,
     }
 
-    expect read_file("dh1") == first
+    expect read_file("dh1.txt") == first
     expect draft_text() == bad
   })
 }
 
 test "deleting all of a resumed draft but its marker changes neither file" with scenarios {
-  in_project([bad, "{marker}\n"], () => {
-    write_file("dh1", good)
-    expect run_command("dh1").exit_code == 1
-    draft = read_file("dh1.draft")
+  in_project([bad, "{marker}\n"], hole_text: good, () => {
+    expect run_command("dh1.txt").exit_code == 1
+    draft = read_file("dh1.txt.draft")
 
-    ended = run_command("dh1")
-    expect read_file("dh1") == good
-    expect read_file("dh1.draft") == draft
+    ended = run_command("dh1.txt")
+    expect read_file("dh1.txt") == good
+    expect read_file("dh1.txt.draft") == draft
     expect ended
-      == CommandResult { exit_code: 1, stderr: "Resuming the draft in dh1.draft.\n" + canceled }
+      == CommandResult { exit_code: 1, stderr: "Resuming the draft in dh1.txt.draft.\n" + canceled }
 
-    expect run_command("dh1").exit_code == 1
+    expect run_command("dh1.txt").exit_code == 1
     expect read_file("shown-3") == marked
   })
 }
 
 test "a blank edit doesn't make a new hole" with scenarios {
-  in_project(["\n\n"], () => {
-    expect run_command("dh2") == CommandResult { exit_code: 1, stderr: canceled }
-    expect read_file("dh2") is none and read_file("dh2.draft") is none
+  in_project(["\n\n"], hole_text: none, () => {
+    expect run_command("dh1.txt") == CommandResult { exit_code: 1, stderr: canceled }
+    expect read_file("dh1.txt") is none and read_file("dh1.txt.draft") is none
   })
 }
 
 test "an empty hole can be left empty, and a comment empties a full one" with scenarios {
-  in_project(["# abandoned\n"], () => {
-    write_file("dh1", good)
-    expect run_command("dh1") == CommandResult { stdout: "No errors. Saved dh1.\n" }
-    expect read_file("dh1") == "# abandoned\n"
+  in_project(["# abandoned\n"], hole_text: good, () => {
+    expect run_command("dh1.txt") == CommandResult { stdout: "No errors. Saved dh1.txt.\n" }
+    expect read_file("dh1.txt") == "# abandoned\n"
 
-    write_file("dh2", "")
-    expect run_command("dh2") == CommandResult { stdout: "No errors, and no changes to dh2.\n" }
+    write_file("dh2.txt", "")
+    expect run_command("dh2.txt")
+      == CommandResult { stdout: "No errors, and no changes to dh2.txt.\n" }
 
     write_file("typed-3", "\n")
-    expect run_command("dh2") == CommandResult { stdout: "No errors. Saved dh2.\n" }
+    expect run_command("dh2.txt") == CommandResult { stdout: "No errors. Saved dh2.txt.\n" }
   })
 }
 
@@ -267,53 +269,51 @@ test "white space and byte-order marks cancel a later round too, and the earlier
     with scenarios {
   blank = each("", " \t\r\n", "\u{feff}", "\u{feff}{marker}\r\n\u{a0}\r\r")
   original = each(first, "")
-  in_project([bad, blank], () => {
-    write_file("dh1", original)
-    expect run_command("dh1", input: "y\ny\n")
+  in_project([bad, blank], hole_text: original, () => {
+    expect run_command("dh1.txt", input: "y\ny\n")
       == CommandResult { exit_code: 1, stderr: report + question + canceled }
 
-    expect read_file("dh1") == original
+    expect read_file("dh1.txt") == original
     expect draft_text() == bad
   })
 }
 
 test "a draft that's already blank doesn't empty its hole" with scenarios {
-  in_project([], () => {
-    write_file("dh1", "# Ann's\n")
-    write_file("dh1.draft", "{anns_stamp}\n")
-    expect run_command("dh1")
-      == CommandResult { exit_code: 1, stderr: "Resuming the draft in dh1.draft.\n" + canceled }
+  in_project([], hole_text: "# Ann's\n", () => {
+    write_file("dh1.txt.draft", "{anns_stamp}\n")
+    expect run_command("dh1.txt")
+      == CommandResult { exit_code: 1, stderr: "Resuming the draft in dh1.txt.draft.\n" + canceled }
 
-    expect read_file("dh1") == "# Ann's\n"
+    expect read_file("dh1.txt") == "# Ann's\n"
   })
 }
 
 test "at a terminal, Enter reopens the draft, and a rock can be added to the list meanwhile"
     with scenarios {
   in_project([bad], () => {
-    process = start_until_asked("dh1", has_terminal: true)
+    process = start_until_asked("dh1.txt", has_terminal: true)
     write_file("rocks.txt", "sandstone\nshael")
     process.type_text("\r")
     expect process.wait_for_exit(1m) == 0
     expect read_file("shown-2") == marked
-    expect read_file("dh1") == bad
+    expect read_file("dh1.txt") == bad
   })
 }
 
 test "at a terminal, no, Ctrl-C and Ctrl-D all keep the draft" with scenarios {
   keys = each("n\r", "\u{3}", "\u{4}")
   in_project([bad], () => {
-    process = start_until_asked("dh1", has_terminal: true)
+    process = start_until_asked("dh1.txt", has_terminal: true)
     process.type_text(keys)
     expect process.wait_for_exit(1m) == 1
-    expect read_file("dh1") == first
+    expect read_file("dh1.txt") == first
     expect draft_text() == bad
   })
 }
 
 test "the draft survives a power cut while the question is open" with scenarios {
   in_project([bad], () => {
-    _ = start_until_asked("dh1", has_terminal: true)
+    _ = start_until_asked("dh1.txt", has_terminal: true)
     power_loss()
     expect draft_text() == bad
   })
@@ -322,17 +322,17 @@ test "the draft survives a power cut while the question is open" with scenarios 
 test "a text that can't be kept is printed, and stays as an unfinished edit" with scenarios {
   text = each(good, bad)
   in_project([text], () => {
-    (process, _) = start_editing("dh1")
-    write_file("dh1.draft", "someone else's")
+    (process, _) = start_editing("dh1.txt")
+    write_file("dh1.txt.draft", "someone else's")
     expect process.wait_for_exit(1h) == 2
     expect process.stdout() == text
     expect process.stderr().contains("can't keep the draft")
-    expect read_file("dh1.draft") == "someone else's"
-    expect read_file("dh1") == first
+    expect read_file("dh1.txt.draft") == "someone else's"
+    expect read_file("dh1.txt") == first
 
-    notice = run_command("dh1").stderr.lines()[0]
+    notice = run_command("dh1.txt").stderr.lines()[0]
     expect process.stderr().starts_with(notice)
-    file = notice.strip_prefix("An unfinished edit of dh1 is in ")?.strip_suffix(".")
+    file = notice.strip_prefix("An unfinished edit of dh1.txt is in ")?.strip_suffix(".")
     expect read_file(file else panic("unexpected: {notice}")) == text
   })
 }
@@ -340,20 +340,20 @@ test "a text that can't be kept is printed, and stays as an unfinished edit" wit
 test "a change that's made during the edit isn't overwritten, then or by the next run"
     with scenarios {
   in_project([good], () => {
-    (process, _) = start_editing("dh1")
-    write_file("dh1", "# Ann's\n")
+    (process, _) = start_editing("dh1.txt")
+    write_file("dh1.txt", "# Ann's\n")
     expect process.wait_for_exit(1h) == 2
-    expect process.stderr().ends_with("Your text is kept in dh1.draft\n")
+    expect process.stderr().ends_with("Your text is kept in dh1.txt.draft\n")
 
-    expect run_command("dh1")
-      == stopped("dh1 has changed since dh1.draft was begun. {remedy}: {anns_stamp}")
+    expect run_command("dh1.txt")
+      == stopped("dh1.txt has changed since dh1.txt.draft was begun. {remedy}: {anns_stamp}")
 
-    expect read_file("dh1") == "# Ann's\n"
+    expect read_file("dh1.txt") == "# Ann's\n"
     expect draft_text() == good
 
-    write_file("dh1.draft", "{anns_stamp}\n# Ann's\n" + good)
-    expect run_command("dh1").exit_code == 0
-    expect read_file("dh1") == "# Ann's\n" + good
+    write_file("dh1.txt.draft", "{anns_stamp}\n# Ann's\n" + good)
+    expect run_command("dh1.txt").exit_code == 0
+    expect read_file("dh1.txt") == "# Ann's\n" + good
   })
 }
 
@@ -361,57 +361,57 @@ test "a stamp still counts after an editor has put a byte-order mark or a space 
     with scenarios {
   start = each("\u{feff}", " ")
   in_project([bad], () => {
-    expect run_command("dh1").exit_code == 1
-    draft = read_file("dh1.draft") else panic("no draft")
-    write_file("dh1.draft", start + draft.replace("shael", "shale").replace("\n", "\r\n"))
-    write_file("dh1", "# Ann's\n")
-    expect run_command("dh1").stderr.contains("dh1 has changed since dh1.draft was begun")
-    expect read_file("dh1") == "# Ann's\n"
+    expect run_command("dh1.txt").exit_code == 1
+    draft = read_file("dh1.txt.draft") else panic("no draft")
+    write_file("dh1.txt.draft", start + draft.replace("shael", "shale").replace("\n", "\r\n"))
+    write_file("dh1.txt", "# Ann's\n")
+    expect run_command("dh1.txt").stderr
+      .contains("dh1.txt has changed since dh1.txt.draft was begun")
+    expect read_file("dh1.txt") == "# Ann's\n"
 
-    write_file("dh1", first)
-    expect run_command("dh1").exit_code == 0
-    expect read_file("dh1") == good.replace("\n", "\r\n")
+    write_file("dh1.txt", first)
+    expect run_command("dh1.txt").exit_code == 0
+    expect read_file("dh1.txt") == good.replace("\n", "\r\n")
   })
 }
 
 test "a note above a draft's stamp doesn't let it replace a newer hole" with scenarios {
   in_project([bad], () => {
-    expect run_command("dh1").exit_code == 1
-    draft = read_file("dh1.draft") else panic("no draft")
-    write_file("dh1.draft", "# ask Bob\n" + draft.replace("shael", "shale"))
-    write_file("dh1", "# Ann's\n")
-    exit_code = run_command("dh1").exit_code
-    expect read_file("dh1") == "# Ann's\n"
+    expect run_command("dh1.txt").exit_code == 1
+    draft = read_file("dh1.txt.draft") else panic("no draft")
+    write_file("dh1.txt.draft", "# ask Bob\n" + draft.replace("shael", "shale"))
+    write_file("dh1.txt", "# Ann's\n")
+    exit_code = run_command("dh1.txt").exit_code
+    expect read_file("dh1.txt") == "# Ann's\n"
     expect exit_code == 2
   })
 }
 
 test "a file with no stamp isn't taken for a draft, and is left as it is" with scenarios {
   contents = each("", good, "\n{anns_stamp}\n{good}")
-  in_project([], () => {
-    write_file("dh1", "# Ann's\n")
-    write_file("dh1.draft", contents)
-    expect run_command("dh1") == stopped(
-      "dh1.draft doesn't start with the version of dh1 that it's for. {remedy}: {anns_stamp}"
+  in_project([], hole_text: "# Ann's\n", () => {
+    write_file("dh1.txt.draft", contents)
+    expect run_command("dh1.txt") == stopped(
+      "dh1.txt.draft doesn't start with the version of dh1.txt that it's for. {remedy}: {anns_stamp}"
     )
 
-    expect read_file("dh1") == "# Ann's\n"
-    expect read_file("dh1.draft") == contents
+    expect read_file("dh1.txt") == "# Ann's\n"
+    expect read_file("dh1.txt.draft") == contents
   })
 }
 
 test "of two runs at once, neither loses its text" with scenarios {
   texts = [each(good, bad) + "# Ann\n", each(good, bad) + "# Bob\n"]
   in_project(texts, () => {
-    (ann, _) = start_editing("dh1")
-    (bob, _) = start_editing("dh1")
+    (ann, _) = start_editing("dh1.txt")
+    (bob, _) = start_editing("dh1.txt")
     for index, process in [ann, bob] {
       expect process.wait_for_exit(1h) is not none
-      expect process.exit_code() != 0 or read_file("dh1") == texts[index]
+      expect process.exit_code() != 0 or read_file("dh1.txt") == texts[index]
     }
 
     for text in texts {
-      expect read_file("dh1") == text
+      expect read_file("dh1.txt") == text
         or draft_text() == text
         or [ann, bob].any(run => run.stdout() == text)
     }
@@ -423,7 +423,7 @@ test "however two runs take turns at the disk, neither loses its line or saves a
   lines = [each("#Ann", "Ann?"), each("#Bob", "Bob?")]  // A comment, or a line with an error.
   in_project([], () => {
     simulate(only: [], () => {
-      runs = lines.map(line => start_command("APPEND={line} dh1", piped_input: []))
+      runs = lines.map(line => start_command("APPEND={line} dh1.txt", piped_input: []))
       for run in runs { expect run.wait_for_exit(1h) is some(0..=2) }
 
       // A run leaves its copy just when it has had to print its text because it couldn't write its
@@ -439,7 +439,7 @@ test "however two runs take turns at the disk, neither loses its line or saves a
         == printed.sorted()
       expect left.count(name => not name.has('/')) == printed.size
 
-      saved = read_file("dh1") else panic("the hole is gone")
+      saved = read_file("dh1.txt") else panic("the hole is gone")
       expect saved.starts_with(first) and not saved.contains("?")
       for index, run in runs {
         line = lines[index]
@@ -455,10 +455,10 @@ test "however two runs take turns at the disk, neither loses its line or saves a
 test "whatever fails, a log with an error isn't saved and the earlier draft isn't lost"
     with scenarios {
   in_project([bad], () => {
-    expect run_command("dh1").exit_code == 1
-    simulate(() => { expect run_command("APPEND=#more dh1").exit_code != 0 })
+    expect run_command("dh1.txt").exit_code == 1
+    simulate(() => { expect run_command("APPEND=#more dh1.txt").exit_code != 0 })
     power_loss()
-    expect read_file("dh1") == first
+    expect read_file("dh1.txt") == first
     expect draft_text() == bad or draft_text() == bad + "#more\n"
   })
 }
@@ -473,23 +473,24 @@ test "any series of runs agrees with a model of the two files" (actions: Actions
       match action {
         :change_elsewhere => {
           saved = first + "#elsewhere{step}\n"
-          write_file("dh1", saved)
+          write_file("dh1.txt", saved)
           is_stale = draft is not none
         }
         :delete_draft => {
-          main_host().edit_disk(disk => { _ = disk.files.swap_remove("dh1.draft") })
+          main_host().edit_disk(disk => { _ = disk.files.swap_remove("dh1.txt.draft") })
           (draft, is_stale) = (none, false)
         }
         :erase => {
           for run in 1..=actions.size { write_file("typed-{run}", "") }
-          expect run_command("dh1").exit_code == if is_stale { 2 } else { 1 }
+          expect run_command("dh1.txt").exit_code == if is_stale { 2 } else { 1 }
         }
         :add_comment | :add_error | :retype => {
           line = if action == :add_error { "error?" } else { "#{step}" }
           text = (if action == :retype { good } else { draft else saved }) + "{line}\n"
           for run in 1..=actions.size { write_file("typed-{run}", text) }
-          exit_code =
-            run_command(if action == :retype { "dh1" } else { "APPEND={line} dh1" }).exit_code
+          exit_code = run_command(
+            if action == :retype { "dh1.txt" } else { "APPEND={line} dh1.txt" }
+          ).exit_code
           if is_stale {
             expect exit_code == 2
           } else if text.contains("?") {
@@ -502,7 +503,7 @@ test "any series of runs agrees with a model of the two files" (actions: Actions
         }
       }
 
-      expect read_file("dh1") == saved
+      expect read_file("dh1.txt") == saved
       expect draft_text() == draft
     }
   })
@@ -510,33 +511,35 @@ test "any series of runs agrees with a model of the two files" (actions: Actions
 
 test "whatever fails while a draft is saved, the next run finishes the job" with scenarios {
   in_project([bad, good], () => {
-    expect run_command("dh1").exit_code == 1
-    simulate(() => { _ = run_command("dh1") })
-    expect read_file("dh1") == good or (read_file("dh1") == first and draft_text() is not none)
+    expect run_command("dh1.txt").exit_code == 1
+    simulate(() => { _ = run_command("dh1.txt") })
+    expect read_file("dh1.txt") == good
+      or (read_file("dh1.txt") == first and draft_text() is not none)
 
     for run in 2..=3 { write_file("typed-{run}", good) }
-    expect run_command("dh1").exit_code == 0
-    expect read_file("dh1") == good
-    expect read_file("dh1.draft") is none
+    expect run_command("dh1.txt").exit_code == 0
+    expect read_file("dh1.txt") == good
+    expect read_file("dh1.txt.draft") is none
   })
 }
 
 test "a new hole starts with a heading, and is only made once it's changed" with scenarios {
-  in_project([], () => {
-    expect run_command("dh2") == CommandResult { stdout: "No errors, and no changes to dh2.\n" }
+  in_project([], hole_text: none, () => {
+    expect run_command("dh1.txt")
+      == CommandResult { stdout: "No errors, and no changes to dh1.txt.\n" }
     expect read_file("shown-1") == "# top | base | rock | color | size in mm | grain class\n"
-    expect read_file("dh2") is none
+    expect read_file("dh1.txt") is none
 
     write_file("typed-2", good)
-    expect run_command("dh2").exit_code == 0
-    expect read_file("dh2") == good
+    expect run_command("dh1.txt").exit_code == 0
+    expect read_file("dh1.txt") == good
   })
 }
 
 test "--rocks names another list" with scenarios {
   in_project([bad], () => {
     write_file("other", "sandstone\nshael")
-    expect run_command("dh1 --rocks other").exit_code == 0
+    expect run_command("dh1.txt --rocks other").exit_code == 0
   })
 }
 
@@ -553,7 +556,7 @@ test "a real hole is saved as it was typed, and each run on it gives its recover
     12.6 | 19 | sandstone | 10YR 7/3 | 0.125-0.25 | fine sand
     """
   recovered = "Recovered 15.7 of 19 (82.6%).\n"
-  in_project([text], () => {
+  in_project([text], hole_text: none, () => {
     write_file("rocks.txt", core_rocks)
     expect run_command("dh1.txt")
       == CommandResult { stdout: "No errors. Saved dh1.txt.\n" + recovered }
@@ -589,10 +592,10 @@ test "each new form has its own error, and a marker that quotes nothing" with sc
   in_project([text], () => {
     write_file("rocks.txt", core_rocks)
     asked = errors + "\n" + question
-    expect run_command("dh1", input: "y\nn\n")
+    expect run_command("dh1.txt", input: "y\nn\n")
       == CommandResult { exit_code: 1, stderr: asked + asked + kept }
 
-    expect read_file("dh1") == first
+    expect read_file("dh1.txt") == first
     expect (read_file("shown-2") else "").lines().filter(line => line.starts_with("!!")) == [
       "!! this size is fine to medium sand",
       "!! the color needs a whole chroma from 1 to 8; the size should go from small to large",
@@ -613,7 +616,7 @@ test "a log in both units is saved as it was typed" with scenarios {
     4 | 6 | shale | N 4/ | 10PHI | clay
     6 | 8 | sandstone | 10YR 7/3 | 0.15-0.4 | fine to medium sand
     """
-  in_project([text], () => {
+  in_project([text], hole_text: none, () => {
     write_file("rocks.txt", core_rocks)
     expect run_command("dh1.txt")
       == CommandResult { stdout: "No errors. Saved dh1.txt.\nRecovered 7.5 of 8 (93.7%).\n" }
@@ -637,10 +640,10 @@ test "each error in phi has a marker without its quotation" with scenarios {
     """
   in_project([text], () => {
     asked = errors + "\n" + question
-    expect run_command("dh1", input: "y\nn\n")
+    expect run_command("dh1.txt", input: "y\nn\n")
       == CommandResult { exit_code: 1, stderr: asked + asked + kept }
 
-    expect read_file("dh1") == first
+    expect read_file("dh1.txt") == first
     expect draft_text() == text
     expect (read_file("shown-2") else "").lines().filter(line => line.starts_with("!!")) == [
       "!! this size is fine sand",
@@ -655,13 +658,13 @@ test "the list may make a size optional, and any other | in it stops the run" wi
   text = "0 | 1 | shale | N5 | - | -\n"
   in_project([text], () => {
     write_file("rocks.txt", core_rocks + each("basalt | no size", "| size optional"))
-    expect run_command("dh1")
+    expect run_command("dh1.txt")
       == stopped("rocks.txt, line 6: a | is only for \"NAME | size optional\"")
     expect read_file("shown-1") is none
 
     write_file("rocks.txt", core_rocks + "Shale|SIZE  optional")
-    expect run_command("dh1") == CommandResult { stdout: "No errors. Saved dh1.\n" }
-    expect read_file("dh1") == text
+    expect run_command("dh1.txt") == CommandResult { stdout: "No errors. Saved dh1.txt.\n" }
+    expect read_file("dh1.txt") == text
   })
 }
 
@@ -669,11 +672,11 @@ test "the editor isn't opened without rock names or a readable hole" with scenar
   in_project([], () => {
     write_file("empty", "# none yet\n")
     write_file("latin1", ['#', 0xe8])
-    expect run_command("dh1 --rocks x")
+    expect run_command("dh1.txt --rocks x")
       == stopped("can't read the project's rock names: x: no such file or folder")
-    expect run_command("dh1 --rocks empty") == stopped("empty has no rock names")
+    expect run_command("dh1.txt --rocks empty") == stopped("empty has no rock names")
     expect run_command("latin1") == stopped("latin1: it isn't UTF-8 text")
-    expect run_command("hoels/dh1") == stopped("hoels: no such file or folder")
+    expect run_command("hoels/dh1.txt") == stopped("hoels: no such file or folder")
     expect run_command("hoels/") == stopped("hoels/: it's a folder")
     expect read_file("shown-1") is none
   })
@@ -681,15 +684,15 @@ test "the editor isn't opened without rock names or a readable hole" with scenar
 
 test "nothing is saved if the editor is missing or fails" with scenarios {
   in_project([first, good], () => {
-    expect run_command("EDITOR= dh1")
+    expect run_command("EDITOR= dh1.txt")
       == stopped("set VISUAL or EDITOR to your editor, as in EDITOR=nano")
 
     write_file("editor-fails", "")
-    expect run_command("dh1") == stopped("the editor exited with 1")
+    expect run_command("dh1.txt") == stopped("the editor exited with 1")
 
-    (_, left) = run_command("dh1").stderr.cut_text("What it saved is in ")
+    (_, left) = run_command("dh1.txt").stderr.cut_text("What it saved is in ")
     expect left is some(file) and read_file(file.trim()) == good
-    expect read_file("dh1") == first
+    expect read_file("dh1.txt") == first
   })
 }
 
@@ -707,21 +710,22 @@ test "after a kill or a power cut, the hole's runs name the copy until it's dele
     with scenarios {
   is_killed = each(true, false)
   in_project([good], () => {
-    write_file("holes/dh4", first)
-    (process, _) = start_editing("holes/dh3")
+    write_file("holes/dh4.txt", first)
+    (process, _) = start_editing("holes/dh3.txt")
     if is_killed { process.signal(:kill) } else { power_loss() }
 
-    [file] = copies_named("holes/dh3") else panic("expected one copy")
+    [file] = copies_named("holes/dh3.txt") else panic("expected one copy")
     expect file.starts_with("holes/") and read_file(file) == good
     expect read_file("shown-2") == "# top | base | rock | color | size in mm | grain class\n"
-    for other in ["holes/dh4", "holes/dh", "holes/dh3.txt", "holes/dh3.unfinished", "dh3"] {
-      expect copies_named(other) == []
+    expect copies_named("dh3.txt") == []
+    for other in ["dh4.txt", "dh3.tx", "dh3", "dh3.txt.txt", "dh3.txt.unfinished"] {
+      expect copies_named("holes/{other}") == []
     }
 
-    expect copies_named("./holes/../holes/dh3").map(read_file) == [some(good)]
+    expect copies_named("./holes/../holes/dh3.txt").map(read_file) == [some(good)]
     scenarios.remove_file(file)
-    expect copies_named("holes/dh3") == []
-    expect left_in("holes") == ["dh4"]
+    expect copies_named("holes/dh3.txt") == []
+    expect left_in("holes") == ["dh4.txt"]
   })
 }
 
@@ -729,21 +733,21 @@ test "each copy gets one line, whether its run was killed, had a failed editor o
     with scenarios {
   in_project(["# failed\n", "# killed\n", "# going\n"], () => {
     write_file("editor-fails", "")
-    expect run_command("dh1").exit_code == 2
+    expect run_command("dh1.txt").exit_code == 2
     scenarios.remove_file("editor-fails")
-    (killed, _) = start_editing("dh1")
+    (killed, _) = start_editing("dh1.txt")
     killed.signal(:kill)
-    (going, _) = start_editing("dh1")
+    (going, _) = start_editing("dh1.txt")
 
-    files = copies_named("dh1")
+    files = copies_named("dh1.txt")
     expect files.filter_map(read_file).sorted() == ["# failed\n", "# going\n", "# killed\n"]
     backups = files.map(file => "{file}~")
     for backup in backups { write_file(backup, "") }
 
-    expect copies_named("dh1") == (files + backups).sorted()
+    expect copies_named("dh1.txt") == (files + backups).sorted()
     expect going.wait_for_exit(1h) == 0
-    expect read_file("dh1") == "# going\n"
-    expect copies_named("dh1").filter_map(read_file).sorted()
+    expect read_file("dh1.txt") == "# going\n"
+    expect copies_named("dh1.txt").filter_map(read_file).sorted()
       == ["", "", "# failed\n", "# killed\n"]
   })
 }
@@ -772,7 +776,7 @@ fn expect_left_until_deleted(hole: Str, files: [Text]) {
 
 test "a log that's saved beside the copy stays, whatever its name" with scenarios {
   name = each("dh1.log", "dh1", "DH1.TXT", "mine.txt", "COPY.new")
-  in_project([], () => {
+  in_project([], hole_text: none, () => {
     (process, file) = start_editing("dh1.txt")
     saved = beside(file, name)
     write_file(saved, first)
@@ -792,7 +796,7 @@ test "what a failed editor rescued or renamed stays, and so does any copy beside
     with scenarios {
   (name, is_renamed) =
     each((".COPY.swp", false), ("COPY.save", false), ("COPY~", true), ("mine.txt", true))
-  in_project([], () => {
+  in_project([], hole_text: none, () => {
     (process, file) = start_editing("dh1.txt")
     var left: List<Text> = [beside(file, name)]
     write_file(left[0], first)
@@ -814,19 +818,19 @@ test "what a failed editor rescued or renamed stays, and so does any copy beside
 
 test "a helper file isn't one any more if a log is saved in it" with scenarios {
   in_project([], () => {
-    (process, file) = start_editing("dh1")
+    (process, file) = start_editing("dh1.txt")
     helper = file.trim_suffix("-draft.txt")
     expect read_file(helper) == ""
     write_file(helper, good)
 
     ended = result_of(process)
-    expect ended.stderr == notices("dh1", [helper])
-    expect_left_until_deleted("dh1", [helper])
+    expect ended.stderr == notices("dh1.txt", [helper])
+    expect_left_until_deleted("dh1.txt", [helper])
   })
 }
 
 test "a backup goes with the copy if the editor ends well" with scenarios {
-  in_project([], () => {
+  in_project([], hole_text: none, () => {
     (process, file) = start_editing("dh1.txt")
     write_file("{file}~", read_file(file) else panic("no copy"))
     write_file(file, first)
@@ -867,7 +871,7 @@ test "whatever is done in the copy's folder, all that should stay does, and is n
   is_failing: Bool,
 ) with scenarios {
   in_project([], () => {
-    (process, file) = start_editing("dh1")
+    (process, file) = start_editing("dh1.txt")
     var files = Map<Text, Text>()
     files[file] = first
     for step in steps {
@@ -896,23 +900,23 @@ test "whatever is done in the copy's folder, all that should stay does, and is n
 
     for name, text in files { expect read_file(name) == text }
     named = ended.stderr.lines().filter(line => line.starts_with("An unfinished edit"))
-    expect named == notices("dh1", files.keys()).lines()
+    expect named == notices("dh1.txt", files.keys()).lines()
     expect left_in(".").any(name => name.contains("unfinished")) == not files.is_empty()
 
     scenarios.remove_file("editor-fails")
-    scenarios.remove_file("dh1.draft")
-    expect_left_until_deleted("dh1", files.keys())
+    scenarios.remove_file("dh1.txt.draft")
+    expect_left_until_deleted("dh1.txt", files.keys())
   })
 }
 
 test "a folder that can't be listed is reported, and the run goes on" with scenarios {
   in_project([good], () => {
-    write_file("dh1.unfinished-00000000/copy.txt", bad)
-    set_mode("dh1.unfinished-00000000", 0)
-    ended = run_command("dh1")
+    write_file("dh1.txt.unfinished-00000000/copy.txt", bad)
+    set_mode("dh1.txt.unfinished-00000000", 0)
+    ended = run_command("dh1.txt")
     expect ended.stderr
-      == "Can't look for unfinished edits: ./dh1.unfinished-00000000: access is denied\n"
-    expect ended.exit_code == 0 and read_file("dh1") == good
+      == "Can't look for unfinished edits: ./dh1.txt.unfinished-00000000: access is denied\n"
+    expect ended.exit_code == 0 and read_file("dh1.txt") == good
   })
 }
 
@@ -921,10 +925,10 @@ test "wherever a run is killed or its disk fails, what was saved in the editor c
   set_time_limit(120s)
   (text, is_failing) = each((good, false), (bad, false), (good, true))
   in_project([text], () => {
-    write_file("holes/dh3", first)
+    write_file("holes/dh3.txt", first)
     if is_failing { write_file("editor-fails", "") }
     simulate(() => {
-      _ = run_command("holes/dh3")
+      _ = run_command("holes/dh3.txt")
       if read_file("editor-has-saved") is none { return }
 
       expect left_in("holes").any(name => {
@@ -938,10 +942,10 @@ test "wherever a run is killed or its disk fails, no helper file is named or out
     with scenarios {
   set_time_limit(120s)
   in_project([], () => {
-    simulate(() => { _ = run_command("dh1") })
+    simulate(() => { _ = run_command("dh1.txt") })
     files = left_in(".").filter(name => name.ends_with("-draft.txt"))
-    scenarios.remove_file("dh1.draft")
-    expect run_command("dh1").stderr == notices("dh1", files)
+    scenarios.remove_file("dh1.txt.draft")
+    expect run_command("dh1.txt").stderr == notices("dh1.txt", files)
     if files.is_empty() {
       expect not left_in(".").any(name => name.contains("unfinished"))
     }
@@ -949,40 +953,40 @@ test "wherever a run is killed or its disk fails, no helper file is named or out
     // The simulation may cut the power after any later run. That undoes a copy that was never
     // synced, and so never given to the editor, which mustn't be taken for that run's doing.
     power_loss()
-    expect_left_until_deleted("dh1", files.filter(file => read_file(file) is not none))
+    expect_left_until_deleted("dh1.txt", files.filter(file => read_file(file) is not none))
   })
 }
 
 test "a run that ends by itself leaves only the hole and any draft" with scenarios {
   in_project([good, bad, "", bad], () => {
-    write_file("holes/dh5", first)
-    expect run_command("holes/dh5").exit_code == 0
-    expect left_in("holes") == ["dh5"]
+    write_file("holes/dh5.txt", first)
+    expect run_command("holes/dh5.txt").exit_code == 0
+    expect left_in("holes") == ["dh5.txt"]
 
     // These quit, cancel, have an editor that fails with no change, and have no editor.
-    expect run_command("holes/dh5").exit_code == 1
-    expect run_command("holes/dh5").stderr.ends_with(canceled)
+    expect run_command("holes/dh5.txt").exit_code == 1
+    expect run_command("holes/dh5.txt").stderr.ends_with(canceled)
     scenarios.remove_file("typed-4")
     write_file("editor-fails", "")
-    expect run_command("holes/dh5").exit_code == 2
-    expect run_command("EDITOR= holes/dh5").exit_code == 2
-    expect left_in("holes") == ["dh5", "dh5.draft"]
+    expect run_command("holes/dh5.txt").exit_code == 2
+    expect run_command("EDITOR= holes/dh5.txt").exit_code == 2
+    expect left_in("holes") == ["dh5.txt", "dh5.txt.draft"]
   })
 }
 
 test "the editor isn't opened if its copy can't be made" with scenarios {
   is_full = each(false, true)
   in_project([good], () => {
-    write_file("holes/dh5", first)
+    write_file("holes/dh5.txt", first)
     if is_full {
       main_host().edit_disk(disk => { disk.free_bytes = 0 })
     } else {
       set_mode("holes", 0o555)
     }
 
-    expect run_command("holes/dh5").exit_code == 2
+    expect run_command("holes/dh5.txt").exit_code == 2
     expect read_file("shown-1") is none
-    expect left_in("holes") == ["dh5"]
+    expect left_in("holes") == ["dh5.txt"]
   })
 }
 
@@ -993,14 +997,15 @@ fn set_mode(path: Path, mode: Int) {
 test "a read-only hole's draft can be edited again, and is saved once the hole can be"
     with scenarios {
   in_project([bad, good], () => {
-    set_mode("dh1", 0o444)
-    expect run_command("dh1", input: "y\n").stderr.ends_with("Your text is kept in dh1.draft\n")
+    set_mode("dh1.txt", 0o444)
+    expect run_command("dh1.txt", input: "y\n").stderr
+      .ends_with("Your text is kept in dh1.txt.draft\n")
     expect draft_text() == good
 
-    set_mode("dh1", 0o644)
-    expect run_command("dh1") == CommandResult {
-      stdout: "No errors. Saved dh1.\n",
-      stderr: "Resuming the draft in dh1.draft.\n",
+    set_mode("dh1.txt", 0o644)
+    expect run_command("dh1.txt") == CommandResult {
+      stdout: "No errors. Saved dh1.txt.\n",
+      stderr: "Resuming the draft in dh1.txt.draft.\n",
     }
   })
 }
@@ -1009,9 +1014,8 @@ const bad_first = "0 | 1.5 | sandstone | 10YR 5/3 | 0.25 | fine sand\n"
 const unchecked = "dh1.txt has changed since it was opened, and hasn't been checked"
 
 test "a hole that the editor wrote to directly isn't said to have no errors" with scenarios {
-  is_new = each(true, false)
-  in_project([], () => {
-    if not is_new { write_file("dh1.txt", first) }
+  hole_text: Text? = each(none, first)
+  in_project([], hole_text, () => {
     (process, _) = start_editing("dh1.txt")
     write_file("dh1.txt", bad_first)
     expect result_of(process) == stopped(unchecked)
@@ -1025,19 +1029,14 @@ test "a hole that the editor wrote to directly isn't said to have no errors" wit
 
 const heading = "# top | base | rock | color | size in mm | grain class\n"
 
-fn set_file(path: Str, contents: Text?) {
-  if contents is some(text) { write_file(path, text) } else { scenarios.remove_file(path) }
-}
-
 test "whatever happens to the hole during an edit, I'm only told that it's unchanged if it is"
     with scenarios {
   versions: List<Text?> = [none, heading, first, bad, ""]
   (before, after) = (each(versions[..3]), each(versions))
   is_blanked = each(false, true)
-  in_project([], () => {
-    set_file("dh1.txt", before)
+  in_project([], hole_text: before, () => {
     (process, file) = start_editing("dh1.txt")
-    set_file("dh1.txt", after)
+    if after is some(text) { write_file("dh1.txt", text) } else { scenarios.remove_file("dh1.txt") }
     if is_blanked { write_file(file, "") }
 
     ended = result_of(process)
@@ -1058,7 +1057,7 @@ test "whatever happens to the hole during an edit, I'm only told that it's uncha
 
 test "a change to the hole is reported even if another run has a draft, which stays"
     with scenarios {
-  in_project([], () => {
+  in_project([], hole_text: none, () => {
     (process, _) = start_editing("dh1.txt")
     write_file("dh1.txt", "# Ann's\n")
     write_file("dh1.txt.draft", "{anns_stamp}\n{bad}")
@@ -1071,7 +1070,7 @@ test "a change to the hole is reported even if another run has a draft, which st
 }
 
 test "a folder in the hole's place is a change too" with scenarios {
-  in_project([], () => {
+  in_project([], hole_text: none, () => {
     (process, _) = start_editing("dh1.txt")
     write_file("dh1.txt/log", bad)
     expect result_of(process) == stopped(unchecked)
@@ -1085,8 +1084,7 @@ test "quitting prints my text if its draft was deleted, or another run has dealt
     with scenarios {
   (mine, mended, other) = ("# dh1\n" + bad_first, "# dh1\n" + first, "# dh1\n" + bad)
   other_edit: Text? = each(none, mended, other)
-  in_project([mine], () => {
-    write_file("dh1.txt", "# dh1\n")
+  in_project([mine], hole_text: "# dh1\n", () => {
     process = start_until_asked("dh1.txt", has_terminal: false)
     if other_edit is some(text) {
       write_file("typed-2", text)
@@ -1123,18 +1121,18 @@ table Meddling | keeps_text: Bool {
 }
 
 fn meddle(meddling: Meddling) {
-  draft = read_file("dh1.draft") else panic("no draft")
+  draft = read_file("dh1.txt.draft") else panic("no draft")
   match meddling {
     :nothing => {}
-    :restamp => write_file("dh1.draft", "{anns_stamp}\n{bad}")
-    :delete => scenarios.remove_file("dh1.draft")
-    :empty => write_file("dh1.draft", "")
-    :cut_short => write_file("dh1.draft", draft.trim_suffix("clay\n"))
-    :add_a_line => write_file("dh1.draft", draft + "# Ann\n")
-    :mend => write_file("dh1.draft", draft.replace("shael", "shale"))
+    :restamp => write_file("dh1.txt.draft", "{anns_stamp}\n{bad}")
+    :delete => scenarios.remove_file("dh1.txt.draft")
+    :empty => write_file("dh1.txt.draft", "")
+    :cut_short => write_file("dh1.txt.draft", draft.trim_suffix("clay\n"))
+    :add_a_line => write_file("dh1.txt.draft", draft + "# Ann\n")
+    :mend => write_file("dh1.txt.draft", draft.replace("shael", "shale"))
     :make_folder => {
-      scenarios.remove_file("dh1.draft")
-      write_file("dh1.draft/dh1", draft)
+      scenarios.remove_file("dh1.txt.draft")
+      write_file("dh1.txt.draft/dh1.txt", draft)
     }
   }
 }
@@ -1145,9 +1143,9 @@ test "however I quit, I'm told that my draft is kept just if it is, and otherwis
     with scenarios {
   (meddling, quit, has_terminal) = (each(Meddling.all), each(Quit.all), each(false, true))
   in_project([bad], () => {
-    process = start_until_asked("dh1", has_terminal)
+    process = start_until_asked("dh1.txt", has_terminal)
     meddle(meddling)
-    draft = read_file("dh1.draft")
+    draft = read_file("dh1.txt.draft")
     match (quit, has_terminal) {
       (:say_no, true) => process.type_text("n\r")
       (:say_no, false) => process.type_text("n\n")
@@ -1162,7 +1160,7 @@ test "however I quit, I'm told that my draft is kept just if it is, and otherwis
     expect output.contains(kept) == meddling.keeps_text
     expect (output.contains(bad) and output.contains(not_kept)) == not meddling.keeps_text
     expect ended.exit_code == if meddling.keeps_text { 1 } else { 2 }
-    expect read_file("dh1") == first and read_file("dh1.draft") == draft
+    expect read_file("dh1.txt") == first and read_file("dh1.txt.draft") == draft
   })
 }
 
@@ -1172,15 +1170,15 @@ test "if a save fails, I'm told that my text is kept just if it is, and otherwis
   in_project([bad], () => {
     write_file("rocks.txt", "sandstone\nshael\n")
     scenarios.set_disk_fault(:slow(1s))
-    process = start_command("dh1")
-    wait_for(10m, () => read_file("dh1.draft") is not none)
-    write_file("dh1", "# Ann's\n")
+    process = start_command("dh1.txt")
+    wait_for(10m, () => read_file("dh1.txt.draft") is not none)
+    write_file("dh1.txt", "# Ann's\n")
     meddle(meddling)
 
     ended = result_of(process)
-    expect ended.stderr.contains("Your text is kept in dh1.draft") == meddling.keeps_text
+    expect ended.stderr.contains("Your text is kept in dh1.txt.draft") == meddling.keeps_text
     expect ended.stdout == if meddling.keeps_text { "" } else { bad }
-    expect ended.exit_code == 2 and read_file("dh1") == "# Ann's\n"
+    expect ended.exit_code == 2 and read_file("dh1.txt") == "# Ann's\n"
   })
 }
 
@@ -1188,7 +1186,7 @@ test "if a save fails, I'm told that my text is kept just if it is, and otherwis
 fn all_files() -> List<(Text, Text?)> { left_in(".").map(name => (name, read_file(name))) }
 
 test "a draft's name is refused, and the hole's own resumes it" with scenarios {
-  in_project([bad_first, first], () => {
+  in_project([bad_first, first], hole_text: none, () => {
     expect run_command("dh1.txt").exit_code == 1
     files = all_files()
     expect run_command("dh1.txt.draft")
@@ -1224,8 +1222,7 @@ test "the marker above a last line with no ending suits a Windows log too" with 
   wrong = "1 | 2 | shale | N5 | 0.25 | clay"
   (above, ending) = each((top + "\r\n", "\r\n"), (top + "\n", "\n"), (Text(""), "\n"))
   shown = "{above}!! this size is medium sand{ending}{wrong}"
-  in_project([above + wrong, shown.replace("0.25", "0.002")], () => {
-    write_file("dh1.txt", above + wrong)
+  in_project([above + wrong, shown.replace("0.25", "0.002")], hole_text: above + wrong, () => {
     expect run_command("dh1.txt", input: "y\n").exit_code == 0
     expect read_file("shown-2") == shown
     expect read_file("dh1.txt") == above + wrong.replace("0.25", "0.002")
