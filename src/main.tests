@@ -8,18 +8,27 @@ import server/scenarios {
   wait_for, write_file,
 }
 
+// Logs, and what's said of the one with a misspelled rock.
+const heading = "# top | base | rock | color | size in mm | grain class\n"
 const first = "0 | 1.5 | sandstone | 10YR 5/3 | 0.25 | medium sand\n"
+const bad_first = "0 | 1.5 | sandstone | 10YR 5/3 | 0.25 | fine sand\n"
 const good = first + "1.5 | 4 | shale | N 4/ | 0.002 | clay\n"
 const bad = first + "1.5 | 4 | shael | N 4/ | 0.002 | clay\n"
-const fault = "rock \"shael\" isn't on the project's list"
 const marker = "!! the rock isn't on the project's list"
 const marked = first + "{marker}\n" + bad[first.size..]
-const report = "line 2: {fault}\n"
+const report = "line 2: rock \"shael\" isn't on the project's list\n"
+const anns_stamp = "# lithcheck draft of version 5fbf973d4f535230"  // for "# Ann's\n"
+
+// Messages.
+const saved = "No errors. Saved dh1.txt.\n"
+const unchanged = "No errors, and no changes to dh1.txt.\n"
+const resuming = "Resuming the draft in dh1.txt.draft.\n"
 const question = "Reopen the draft with the errors marked? No quits and keeps it. [Y/n]\n"
 const kept = "Not saved. The draft is kept in dh1.txt.draft.\n"
+const not_kept = "lithcheck: can't keep the draft, so your text was printed instead: "
 const canceled = "The text was empty, so nothing was changed.\n"
+const unchecked = "dh1.txt has changed since it was opened, and hasn't been checked"
 const remedy = "Delete the draft, or bring it up to date and make this its first line"
-const anns_stamp = "# lithcheck draft of version 5fbf973d4f535230"  // for "# Ann's\n"
 
 // Plays the editor. On its nth run, it copies the text that it's given to shown-n, and saves what
 // typed-n holds, if there's such a file. If APPEND is set, it just adds that as a line. If FIND is
@@ -104,14 +113,35 @@ fn left_in(folder: Path) -> List<Text> {
   main_host().run_function(() => io.walk(folder, _ => true)).map(entry => entry.name)
 }
 
+// Every file on the machine, with what it holds.
+fn all_files() -> List<(Text, Text?)> { left_in(".").map(name => (name, read_file(name))) }
+
+fn has_copy_folder() -> Bool { left_in(".").any(name => name.contains("unfinished")) }
+
+fn set_mode(path: Path, mode: Int) {
+  main_host().run_function(() => file_details.chmod(path, mode))
+}
+
 fn stopped(message: Str) -> CommandResult {
   CommandResult { exit_code: 2, stderr: "lithcheck: {message}\n" }
+}
+
+fn notice_start(hole: Str) -> Text { "An unfinished edit of {hole} is in " }
+
+// The lines that name `files` as unfinished edits of dh1.txt.
+fn notices(files: [Text]) -> Text {
+  files.sorted().map(file => "{notice_start("dh1.txt")}./{file}.\n").join("")
+}
+
+// The file that `line` names as an unfinished edit of `hole`.
+fn file_named(hole: Str, line: Str) -> Text {
+  line.strip_prefix(notice_start(hole))?.strip_suffix(".") else panic("unexpected: {line}")
 }
 
 test "a log with no errors is saved as it was written" with scenarios {
   text = each(good, "\u{feff}" + good.replace("\n", "\r\n"), good + "\n  # end")
   in_project([text], () => {
-    expect run_command("dh1.txt") == CommandResult { stdout: "No errors. Saved dh1.txt.\n" }
+    expect run_command("dh1.txt") == CommandResult { stdout: saved }
     expect read_file("shown-1") == first
     expect read_file("dh1.txt") == text
   })
@@ -124,10 +154,7 @@ test "a log with an error is kept as a draft, and the next run reopens it marked
     expect read_file("dh1.txt") == first
     expect draft_text() == bad
 
-    expect run_command("dh1.txt") == CommandResult {
-      stdout: "No errors. Saved dh1.txt.\n",
-      stderr: "Resuming the draft in dh1.txt.draft.\n",
-    }
+    expect run_command("dh1.txt") == CommandResult { stdout: saved, stderr: resuming }
 
     expect read_file("shown-2") == marked
     expect read_file("dh1.txt") == good
@@ -141,10 +168,8 @@ test "the draft is reopened, with fresh markers, until it's right" with scenario
   shifted = "2 | 4 | shale | N 4/ | 0.002 | clay\n"
   typed = [bad, first + "{marker}\n" + shifted, first + "{gap_marker}\n" + good[first.size..]]
   in_project(typed, () => {
-    expect run_command("dh1.txt", input: each("y\ny\n", "\n YES\r\n")) == CommandResult {
-      stdout: "No errors. Saved dh1.txt.\n",
-      stderr: report + question + "line 2: {gap}\n" + question,
-    }
+    expect run_command("dh1.txt", input: each("y\ny\n", "\n YES\r\n"))
+      == CommandResult { stdout: saved, stderr: report + question + "line 2: {gap}\n" + question }
 
     expect read_file("shown-2") == marked
     expect read_file("shown-3") == first + "{gap_marker}\n" + shifted
@@ -158,10 +183,8 @@ test "search and replace mends a misspelled rock, and leaves no marker behind" w
     expect run_command("dh1.txt")
       == CommandResult { exit_code: 1, stderr: report + question + kept }
 
-    expect run_command("FIND=shael REPLACE=shale dh1.txt") == CommandResult {
-      stdout: "No errors. Saved dh1.txt.\n",
-      stderr: "Resuming the draft in dh1.txt.draft.\n",
-    }
+    expect run_command("FIND=shael REPLACE=shale dh1.txt")
+      == CommandResult { stdout: saved, stderr: resuming }
 
     expect read_file("dh1.txt") == good
   })
@@ -236,8 +259,7 @@ test "deleting all of a resumed draft but its marker changes neither file" with 
     ended = run_command("dh1.txt")
     expect read_file("dh1.txt") == good
     expect read_file("dh1.txt.draft") == draft
-    expect ended
-      == CommandResult { exit_code: 1, stderr: "Resuming the draft in dh1.txt.draft.\n" + canceled }
+    expect ended == CommandResult { exit_code: 1, stderr: resuming + canceled }
 
     expect run_command("dh1.txt").exit_code == 1
     expect read_file("shown-3") == marked
@@ -253,7 +275,7 @@ test "a blank edit doesn't make a new hole" with scenarios {
 
 test "an empty hole can be left empty, and a comment empties a full one" with scenarios {
   in_project(["# abandoned\n"], hole_text: good, () => {
-    expect run_command("dh1.txt") == CommandResult { stdout: "No errors. Saved dh1.txt.\n" }
+    expect run_command("dh1.txt") == CommandResult { stdout: saved }
     expect read_file("dh1.txt") == "# abandoned\n"
 
     write_file("dh2.txt", "")
@@ -281,8 +303,7 @@ test "white space and byte-order marks cancel a later round too, and the earlier
 test "a draft that's already blank doesn't empty its hole" with scenarios {
   in_project([], hole_text: "# Ann's\n", () => {
     write_file("dh1.txt.draft", "{anns_stamp}\n")
-    expect run_command("dh1.txt")
-      == CommandResult { exit_code: 1, stderr: "Resuming the draft in dh1.txt.draft.\n" + canceled }
+    expect run_command("dh1.txt") == CommandResult { exit_code: 1, stderr: resuming + canceled }
 
     expect read_file("dh1.txt") == "# Ann's\n"
   })
@@ -332,8 +353,7 @@ test "a text that can't be kept is printed, and stays as an unfinished edit" wit
 
     notice = run_command("dh1.txt").stderr.lines()[0]
     expect process.stderr().starts_with(notice)
-    file = notice.strip_prefix("An unfinished edit of dh1.txt is in ")?.strip_suffix(".")
-    expect read_file(file else panic("unexpected: {notice}")) == text
+    expect read_file(file_named("dh1.txt", notice)) == text
   })
 }
 
@@ -439,12 +459,12 @@ test "however two runs take turns at the disk, neither loses its line or saves a
         == printed.sorted()
       expect left.count(name => not name.has('/')) == printed.size
 
-      saved = read_file("dh1.txt") else panic("the hole is gone")
-      expect saved.starts_with(first) and not saved.contains("?")
+      hole = read_file("dh1.txt") else panic("the hole is gone")
+      expect hole.starts_with(first) and not hole.contains("?")
       for index, run in runs {
         line = lines[index]
-        expect run.exit_code() != 0 or saved.contains(line)
-        expect saved.contains(line)
+        expect run.exit_code() != 0 or hole.contains(line)
+        expect hole.contains(line)
           or (draft_text() else "").contains(line)
           or run.stdout().contains(line)
       }
@@ -468,12 +488,12 @@ type Actions = List<Action> where it.size <= 8
 
 test "any series of runs agrees with a model of the two files" (actions: Actions) with scenarios {
   in_project([], () => {
-    var saved: Text = first, draft: Text? = none, is_stale = false
+    var hole: Text = first, draft: Text? = none, is_stale = false
     for step, action in actions {
       match action {
         :change_elsewhere => {
-          saved = first + "#elsewhere{step}\n"
-          write_file("dh1.txt", saved)
+          hole = first + "#elsewhere{step}\n"
+          write_file("dh1.txt", hole)
           is_stale = draft is not none
         }
         :delete_draft => {
@@ -486,7 +506,7 @@ test "any series of runs agrees with a model of the two files" (actions: Actions
         }
         :add_comment | :add_error | :retype => {
           line = if action == :add_error { "error?" } else { "#{step}" }
-          text = (if action == :retype { good } else { draft else saved }) + "{line}\n"
+          text = (if action == :retype { good } else { draft else hole }) + "{line}\n"
           for run in 1..=actions.size { write_file("typed-{run}", text) }
           exit_code = run_command(
             if action == :retype { "dh1.txt" } else { "APPEND={line} dh1.txt" }
@@ -498,12 +518,12 @@ test "any series of runs agrees with a model of the two files" (actions: Actions
             draft = text
           } else {
             expect exit_code == 0
-            (saved, draft) = (text, none)
+            (hole, draft) = (text, none)
           }
         }
       }
 
-      expect read_file("dh1.txt") == saved
+      expect read_file("dh1.txt") == hole
       expect draft_text() == draft
     }
   })
@@ -525,9 +545,8 @@ test "whatever fails while a draft is saved, the next run finishes the job" with
 
 test "a new hole starts with a heading, and is only made once it's changed" with scenarios {
   in_project([], hole_text: none, () => {
-    expect run_command("dh1.txt")
-      == CommandResult { stdout: "No errors, and no changes to dh1.txt.\n" }
-    expect read_file("shown-1") == "# top | base | rock | color | size in mm | grain class\n"
+    expect run_command("dh1.txt") == CommandResult { stdout: unchanged }
+    expect read_file("shown-1") == heading
     expect read_file("dh1.txt") is none
 
     write_file("typed-2", good)
@@ -558,16 +577,21 @@ test "a real hole is saved as it was typed, and each run on it gives its recover
   recovered = "Recovered 15.7 of 19 (82.6%).\n"
   in_project([text], hole_text: none, () => {
     write_file("rocks.txt", core_rocks)
-    expect run_command("dh1.txt")
-      == CommandResult { stdout: "No errors. Saved dh1.txt.\n" + recovered }
+    expect run_command("dh1.txt") == CommandResult { stdout: saved + recovered }
 
     expect read_file("dh1.txt") == text
-    expect run_command("dh1.txt")
-      == CommandResult { stdout: "No errors, and no changes to dh1.txt.\n" + recovered }
+    expect run_command("dh1.txt") == CommandResult { stdout: unchanged + recovered }
   })
 }
 
-test "each new form has its own error, and a marker that quotes nothing" with scenarios {
+fn reopened_markers() -> List<Text> {
+  (read_file("shown-2") else "").lines()
+    .filter(line => line.starts_with("!!"))
+    .map(line => Text(line))
+}
+
+test "a range, mottling, dashes and lost core each have an error, and a marker that quotes nothing"
+    with scenarios {
   text = """
     0 | 1 | sandstone | N5 | 0.15-0.4 | fine sand
     1 | 2 | sandstone | 5Y 5/1,10YR 5/9, 3Y 5/1 | 0.4-0.15 | fine sand
@@ -596,7 +620,7 @@ test "each new form has its own error, and a marker that quotes nothing" with sc
       == CommandResult { exit_code: 1, stderr: asked + asked + kept }
 
     expect read_file("dh1.txt") == first
-    expect (read_file("shown-2") else "").lines().filter(line => line.starts_with("!!")) == [
+    expect reopened_markers() == [
       "!! this size is fine to medium sand",
       "!! the color needs a whole chroma from 1 to 8; the size should go from small to large",
       "!! the color should be written like 10YR 5/3 or N 5/; the rock needs a size and a class",
@@ -645,7 +669,7 @@ test "each error in phi has a marker without its quotation" with scenarios {
 
     expect read_file("dh1.txt") == first
     expect draft_text() == text
-    expect (read_file("shown-2") else "").lines().filter(line => line.starts_with("!!")) == [
+    expect reopened_markers() == [
       "!! this size is fine sand",
       "!! this size is fine to medium sand",
       "!! the size should go from low phi to high",
@@ -663,7 +687,7 @@ test "the list may make a size optional, and any other | in it stops the run" wi
     expect read_file("shown-1") is none
 
     write_file("rocks.txt", core_rocks + "Shale|SIZE  optional")
-    expect run_command("dh1.txt") == CommandResult { stdout: "No errors. Saved dh1.txt.\n" }
+    expect run_command("dh1.txt") == CommandResult { stdout: saved }
     expect read_file("dh1.txt") == text
   })
 }
@@ -700,10 +724,7 @@ test "nothing is saved if the editor is missing or fails" with scenarios {
 fn copies_named(hole: Str) -> List<Text> {
   ended = run_command(hole)
   expect ended.exit_code == 0
-  ended.stderr.lines().map(line => {
-    file = line.strip_prefix("An unfinished edit of {hole} is in ")?.strip_suffix(".")
-    Text(file else panic("unexpected: {line}"))
-  })
+  ended.stderr.lines().map(line => file_named(hole, line))
 }
 
 test "after a kill or a power cut, the hole's runs name the copy until it's deleted"
@@ -716,7 +737,7 @@ test "after a kill or a power cut, the hole's runs name the copy until it's dele
 
     [file] = copies_named("holes/dh3.txt") else panic("expected one copy")
     expect file.starts_with("holes/") and read_file(file) == good
-    expect read_file("shown-2") == "# top | base | rock | color | size in mm | grain class\n"
+    expect read_file("shown-2") == heading
     expect copies_named("dh3.txt") == []
     for other in ["dh4.txt", "dh3.tx", "dh3", "dh3.txt.txt", "dh3.txt.unfinished"] {
       expect copies_named("holes/{other}") == []
@@ -758,37 +779,30 @@ fn beside(file: Str, name: Str) -> Text {
   "{folder}/{name.replace("COPY", copy_name)}"
 }
 
-fn notices(hole: Str, files: [Text]) -> Text {
-  files.sorted().map(file => "An unfinished edit of {hole} is in ./{file}.\n").join("")
-}
-
 // Expects later runs to name just `files` and to leave them as they are, and the folder to go once
 // they've been deleted.
-fn expect_left_until_deleted(hole: Str, files: [Text]) {
+fn expect_left_until_deleted(files: [Text]) {
   contents = files.map(read_file)
-  for _ in 0..2 { expect run_command(hole).stderr == notices(hole, files) }
+  for _ in 0..2 { expect run_command("dh1.txt").stderr == notices(files) }
   expect files.map(read_file) == contents
 
   for file in files { scenarios.remove_file(file) }
-  expect run_command(hole).stderr == ""
-  expect not left_in(".").any(name => name.contains("unfinished"))
+  expect run_command("dh1.txt").stderr == ""
+  expect not has_copy_folder()
 }
 
 test "a log that's saved beside the copy stays, whatever its name" with scenarios {
   name = each("dh1.log", "dh1", "DH1.TXT", "mine.txt", "COPY.new")
   in_project([], hole_text: none, () => {
     (process, file) = start_editing("dh1.txt")
-    saved = beside(file, name)
-    write_file(saved, first)
+    log = beside(file, name)
+    write_file(log, first)
 
     ended = result_of(process)
-    expect read_file(saved) == first
-    expect ended == CommandResult {
-      stdout: "No errors, and no changes to dh1.txt.\n",
-      stderr: notices("dh1.txt", [saved]),
-    }
+    expect read_file(log) == first
+    expect ended == CommandResult { stdout: unchanged, stderr: notices([log]) }
 
-    expect_left_until_deleted("dh1.txt", [saved])
+    expect_left_until_deleted([log])
   })
 }
 
@@ -807,12 +821,12 @@ test "what a failed editor rescued or renamed stays, and so does any copy beside
     expect read_file(left[0]) == first
     expect ended == CommandResult {
       exit_code: 2,
-      stderr: notices("dh1.txt", left) + "lithcheck: the editor exited with 1\n",
+      stderr: notices(left) + "lithcheck: the editor exited with 1\n",
     }
 
     expect read_file("dh1.txt") is none and read_file("dh1.txt.draft") is none
     scenarios.remove_file("editor-fails")
-    expect_left_until_deleted("dh1.txt", left)
+    expect_left_until_deleted(left)
   })
 }
 
@@ -824,8 +838,8 @@ test "a helper file isn't one any more if a log is saved in it" with scenarios {
     write_file(helper, good)
 
     ended = result_of(process)
-    expect ended.stderr == notices("dh1.txt", [helper])
-    expect_left_until_deleted("dh1.txt", [helper])
+    expect ended.stderr == notices([helper])
+    expect_left_until_deleted([helper])
   })
 }
 
@@ -836,9 +850,9 @@ test "a backup goes with the copy if the editor ends well" with scenarios {
     write_file(file, first)
 
     ended = result_of(process)
-    expect ended == CommandResult { stdout: "No errors. Saved dh1.txt.\n" }
+    expect ended == CommandResult { stdout: saved }
     expect read_file("dh1.txt") == first
-    expect not left_in(".").any(name => name.contains("unfinished"))
+    expect not has_copy_folder()
   })
 }
 
@@ -899,13 +913,13 @@ test "whatever is done in the copy's folder, all that should stay does, and is n
     }
 
     for name, text in files { expect read_file(name) == text }
-    named = ended.stderr.lines().filter(line => line.starts_with("An unfinished edit"))
-    expect named == notices("dh1.txt", files.keys()).lines()
-    expect left_in(".").any(name => name.contains("unfinished")) == not files.is_empty()
+    named = ended.stderr.lines().filter(line => line.starts_with(notice_start("dh1.txt")))
+    expect named == notices(files.keys()).lines()
+    expect has_copy_folder() == not files.is_empty()
 
     scenarios.remove_file("editor-fails")
     scenarios.remove_file("dh1.txt.draft")
-    expect_left_until_deleted("dh1.txt", files.keys())
+    expect_left_until_deleted(files.keys())
   })
 }
 
@@ -945,15 +959,13 @@ test "wherever a run is killed or its disk fails, no helper file is named or out
     simulate(() => { _ = run_command("dh1.txt") })
     files = left_in(".").filter(name => name.ends_with("-draft.txt"))
     scenarios.remove_file("dh1.txt.draft")
-    expect run_command("dh1.txt").stderr == notices("dh1.txt", files)
-    if files.is_empty() {
-      expect not left_in(".").any(name => name.contains("unfinished"))
-    }
+    expect run_command("dh1.txt").stderr == notices(files)
+    if files.is_empty() { expect not has_copy_folder() }
 
     // The simulation may cut the power after any later run. That undoes a copy that was never
     // synced, and so never given to the editor, which mustn't be taken for that run's doing.
     power_loss()
-    expect_left_until_deleted("dh1.txt", files.filter(file => read_file(file) is not none))
+    expect_left_until_deleted(files.filter(file => read_file(file) is not none))
   })
 }
 
@@ -990,10 +1002,6 @@ test "the editor isn't opened if its copy can't be made" with scenarios {
   })
 }
 
-fn set_mode(path: Path, mode: Int) {
-  main_host().run_function(() => file_details.chmod(path, mode))
-}
-
 test "a read-only hole's draft can be edited again, and is saved once the hole can be"
     with scenarios {
   in_project([bad, good], () => {
@@ -1003,15 +1011,9 @@ test "a read-only hole's draft can be edited again, and is saved once the hole c
     expect draft_text() == good
 
     set_mode("dh1.txt", 0o644)
-    expect run_command("dh1.txt") == CommandResult {
-      stdout: "No errors. Saved dh1.txt.\n",
-      stderr: "Resuming the draft in dh1.txt.draft.\n",
-    }
+    expect run_command("dh1.txt") == CommandResult { stdout: saved, stderr: resuming }
   })
 }
-
-const bad_first = "0 | 1.5 | sandstone | 10YR 5/3 | 0.25 | fine sand\n"
-const unchecked = "dh1.txt has changed since it was opened, and hasn't been checked"
 
 test "a hole that the editor wrote to directly isn't said to have no errors" with scenarios {
   hole_text: Text? = each(none, first)
@@ -1027,8 +1029,6 @@ test "a hole that the editor wrote to directly isn't said to have no errors" wit
   })
 }
 
-const heading = "# top | base | rock | color | size in mm | grain class\n"
-
 test "whatever happens to the hole during an edit, I'm only told that it's unchanged if it is"
     with scenarios {
   versions: List<Text?> = [none, heading, first, bad, ""]
@@ -1041,7 +1041,7 @@ test "whatever happens to the hole during an edit, I'm only told that it's uncha
 
     ended = result_of(process)
     expect ended == match (after == before, is_blanked) {
-      (true, false) => CommandResult { stdout: "No errors, and no changes to dh1.txt.\n" }
+      (true, false) => CommandResult { stdout: unchanged }
       (true, true) => CommandResult { exit_code: 1, stderr: canceled }
       (false, false) => stopped(unchecked)
       (false, true) => CommandResult {
@@ -1077,8 +1077,6 @@ test "a folder in the hole's place is a change too" with scenarios {
     expect read_file("dh1.txt.draft") is none
   })
 }
-
-const not_kept = "lithcheck: can't keep the draft, so your text was printed instead: "
 
 test "quitting prints my text if its draft was deleted, or another run has dealt with it"
     with scenarios {
@@ -1182,9 +1180,6 @@ test "if a save fails, I'm told that my text is kept just if it is, and otherwis
   })
 }
 
-// Every file on the machine, with what it holds.
-fn all_files() -> List<(Text, Text?)> { left_in(".").map(name => (name, read_file(name))) }
-
 test "a draft's name is refused, and the hole's own resumes it" with scenarios {
   in_project([bad_first, first], hole_text: none, () => {
     expect run_command("dh1.txt").exit_code == 1
@@ -1193,10 +1188,7 @@ test "a draft's name is refused, and the hole's own resumes it" with scenarios {
       == stopped("dh1.txt.draft has a draft's name. Give the hole's name instead")
     expect all_files() == files
 
-    expect run_command("dh1.txt") == CommandResult {
-      stdout: "No errors. Saved dh1.txt.\n",
-      stderr: "Resuming the draft in dh1.txt.draft.\n",
-    }
+    expect run_command("dh1.txt") == CommandResult { stdout: saved, stderr: resuming }
   })
 }
 
