@@ -1,6 +1,5 @@
 // These tests run the real main on a simulated machine, with a stand-in for the editor.
 import file_details
-import file_trees
 import io
 import tasks
 import server/scenarios {
@@ -9,26 +8,29 @@ import server/scenarios {
 }
 
 // Logs, and what's said of the one with a misspelled rock.
-const heading = "# top | base | rock | color | size in mm | grain class\n"
-const first = "0 | 1.5 | sandstone | 10YR 5/3 | 0.25 | medium sand\n"
-const bad_first = "0 | 1.5 | sandstone | 10YR 5/3 | 0.25 | fine sand\n"
-const good = first + "1.5 | 4 | shale | N 4/ | 0.002 | clay\n"
-const bad = first + "1.5 | 4 | shael | N 4/ | 0.002 | clay\n"
-const marker = "!! the rock isn't on the project's list"
-const marked = first + "{marker}\n" + bad[first.size..]
-const report = "line 2: rock \"shael\" isn't on the project's list\n"
-const anns_stamp = "# lithcheck draft of version 5fbf973d4f535230"  // for "# Ann's\n"
+pub const heading = "# top | base | rock | color | size in mm | grain class\n"
+pub const first = "0 | 1.5 | sandstone | 10YR 5/3 | 0.25 | medium sand\n"
+pub const bad_first = "0 | 1.5 | sandstone | 10YR 5/3 | 0.25 | fine sand\n"
+pub const good = first + "1.5 | 4 | shale | N 4/ | 0.002 | clay\n"
+pub const bad = first + "1.5 | 4 | shael | N 4/ | 0.002 | clay\n"
+pub const marker = "!! the rock isn't on the project's list"
+pub const marked = first + "{marker}\n" + bad[first.size..]
+pub const report = "line 2: rock \"shael\" isn't on the project's list\n"
+pub const anns_stamp = "# lithcheck draft of version 5fbf973d4f535230"  // for "# Ann's\n"
+
+// A list of rocks for a real hole.
+pub const core_rocks = "sandstone\nsiltstone\nshale\nconglomerate\ncoal | size optional\n"
 
 // Messages.
-const saved = "No errors. Saved dh1.txt.\n"
-const unchanged = "No errors, and no changes to dh1.txt.\n"
-const resuming = "Resuming the draft in dh1.txt.draft.\n"
-const question = "Reopen the draft with the errors marked? No quits and keeps it. [Y/n]\n"
-const kept = "Not saved. The draft is kept in dh1.txt.draft.\n"
-const not_kept = "lithcheck: can't keep the draft, so your text was printed instead: "
-const canceled = "The text was empty, so nothing was changed.\n"
-const unchecked = "dh1.txt has changed since it was opened, and hasn't been checked"
-const remedy = "Delete the draft, or bring it up to date and make this its first line"
+pub const saved = "No errors. Saved dh1.txt.\n"
+pub const unchanged = "No errors, and no changes to dh1.txt.\n"
+pub const resuming = "Resuming the draft in dh1.txt.draft.\n"
+pub const question = "Reopen the draft with the errors marked? No quits and keeps it. [Y/n]\n"
+pub const kept = "Not saved. The draft is kept in dh1.txt.draft.\n"
+pub const not_kept = "lithcheck: can't keep the draft, so your text was printed instead: "
+pub const canceled = "The text was empty, so nothing was changed.\n"
+pub const unchecked = "dh1.txt has changed since it was opened, and hasn't been checked"
+pub const remedy = "Delete the draft, or bring it up to date and make this its first line"
 
 // Plays the editor. On its nth run, it copies the text that it's given to shown-n, and saves what
 // typed-n holds, if there's such a file. If APPEND is set, it just adds that as a line. If FIND is
@@ -59,7 +61,7 @@ fn run_editor() -> u8 {
 
 // Runs a scene in a project whose hole is dh1.txt, which is new if `hole_text` is none. `typed` is
 // what each edit saves.
-fn in_project(typed: [Text], hole_text: Str? = first, scene: fn()) {
+pub fn in_project(typed: [Text], hole_text: Str? = first, scene: fn()) {
   scenarios.run(
     main,
     autostart: false,
@@ -76,7 +78,7 @@ fn in_project(typed: [Text], hole_text: Str? = first, scene: fn()) {
 
 // Starts a run on `hole`, and holds its editor open for a minute once that has saved what's typed.
 // Returns the run, and the path of the editor's copy.
-fn start_editing(hole: Str) -> (HostProcess, Text) {
+pub fn start_editing(hole: Str) -> (HostProcess, Text) {
   earlier = left_in(".")
   write_file("editor-waits", "")
   process = start_command(hole, piped_input: [])
@@ -87,7 +89,7 @@ fn start_editing(hole: Str) -> (HostProcess, Text) {
 }
 
 // Starts a run on `hole`, and waits for its question. With no terminal, it's answered by a pipe.
-fn start_until_asked(hole: Str, has_terminal: Bool) -> HostProcess {
+pub fn start_until_asked(hole: Str, has_terminal: Bool) -> HostProcess {
   process = start_command(hole, has_terminal: has_terminal)
   wait_for(1s, () => {
     if has_terminal {
@@ -100,41 +102,41 @@ fn start_until_asked(hole: Str, has_terminal: Bool) -> HostProcess {
   process
 }
 
-fn result_of(process: HostProcess) -> CommandResult {
+pub fn result_of(process: HostProcess) -> CommandResult {
   exit_code = process.wait_for_exit(1h) else panic("it's still running")
   CommandResult { exit_code, stdout: process.stdout(), stderr: process.stderr() }
 }
 
 // What the draft holds below its stamp.
-fn draft_text() -> Text? { try (try read_file("dh1.txt.draft")).cut('\n').1 }
+pub fn draft_text() -> Text? { try (try read_file("dh1.txt.draft")).cut('\n').1 }
 
 // The files and folders in `folder` and below it.
-fn left_in(folder: Path) -> List<Text> {
+pub fn left_in(folder: Path) -> List<Text> {
   main_host().run_function(() => io.walk(folder, _ => true)).map(entry => entry.name)
 }
 
 // Every file on the machine, with what it holds.
-fn all_files() -> List<(Text, Text?)> { left_in(".").map(name => (name, read_file(name))) }
+pub fn all_files() -> List<(Text, Text?)> { left_in(".").map(name => (name, read_file(name))) }
 
-fn has_copy_folder() -> Bool { left_in(".").any(name => name.contains("unfinished")) }
+pub fn has_copy_folder() -> Bool { left_in(".").any(name => name.contains("unfinished")) }
 
-fn set_mode(path: Path, mode: Int) {
+pub fn set_mode(path: Path, mode: Int) {
   main_host().run_function(() => file_details.chmod(path, mode))
 }
 
-fn stopped(message: Str) -> CommandResult {
+pub fn stopped(message: Str) -> CommandResult {
   CommandResult { exit_code: 2, stderr: "lithcheck: {message}\n" }
 }
 
-fn notice_start(hole: Str) -> Text { "An unfinished edit of {hole} is in " }
+pub fn notice_start(hole: Str) -> Text { "An unfinished edit of {hole} is in " }
 
 // The lines that name `files` as unfinished edits of dh1.txt.
-fn notices(files: [Text]) -> Text {
+pub fn notices(files: [Text]) -> Text {
   files.sorted().map(file => "{notice_start("dh1.txt")}./{file}.\n").join("")
 }
 
 // The file that `line` names as an unfinished edit of `hole`.
-fn file_named(hole: Str, line: Str) -> Text {
+pub fn file_named(hole: Str, line: Str) -> Text {
   line.strip_prefix(notice_start(hole))?.strip_suffix(".") else panic("unexpected: {line}")
 }
 
@@ -562,8 +564,6 @@ test "--rocks names another list" with scenarios {
   })
 }
 
-const core_rocks = "sandstone\nsiltstone\nshale\nconglomerate\ncoal | size optional\n"
-
 test "a real hole is saved as it was typed, and each run on it gives its recovery" with scenarios {
   text = """
     0 | 3 | lost core
@@ -717,272 +717,6 @@ test "nothing is saved if the editor is missing or fails" with scenarios {
     (_, left) = run_command("dh1.txt").stderr.cut_text("What it saved is in ")
     expect left is some(file) and read_file(file.trim()) == good
     expect read_file("dh1.txt") == first
-  })
-}
-
-// Runs the checker on `hole` with no edit, and returns the copies that it names.
-fn copies_named(hole: Str) -> List<Text> {
-  ended = run_command(hole)
-  expect ended.exit_code == 0
-  ended.stderr.lines().map(line => file_named(hole, line))
-}
-
-test "after a kill or a power cut, the hole's runs name the copy until it's deleted"
-    with scenarios {
-  is_killed = each(true, false)
-  in_project([good], () => {
-    write_file("holes/dh4.txt", first)
-    (process, _) = start_editing("holes/dh3.txt")
-    if is_killed { process.signal(:kill) } else { power_loss() }
-
-    [file] = copies_named("holes/dh3.txt") else panic("expected one copy")
-    expect file.starts_with("holes/") and read_file(file) == good
-    expect read_file("shown-2") == heading
-    expect copies_named("dh3.txt") == []
-    for other in ["dh4.txt", "dh3.tx", "dh3", "dh3.txt.txt", "dh3.txt.unfinished"] {
-      expect copies_named("holes/{other}") == []
-    }
-
-    expect copies_named("./holes/../holes/dh3.txt").map(read_file) == [some(good)]
-    scenarios.remove_file(file)
-    expect copies_named("holes/dh3.txt") == []
-    expect left_in("holes") == ["dh4.txt"]
-  })
-}
-
-test "each copy gets one line, whether its run was killed, had a failed editor or is still going"
-    with scenarios {
-  in_project(["# failed\n", "# killed\n", "# going\n"], () => {
-    write_file("editor-fails", "")
-    expect run_command("dh1.txt").exit_code == 2
-    scenarios.remove_file("editor-fails")
-    (killed, _) = start_editing("dh1.txt")
-    killed.signal(:kill)
-    (going, _) = start_editing("dh1.txt")
-
-    files = copies_named("dh1.txt")
-    expect files.filter_map(read_file).sorted() == ["# failed\n", "# going\n", "# killed\n"]
-    backups = files.map(file => "{file}~")
-    for backup in backups { write_file(backup, "") }
-
-    expect copies_named("dh1.txt") == (files + backups).sorted()
-    expect going.wait_for_exit(1h) == 0
-    expect read_file("dh1.txt") == "# going\n"
-    expect copies_named("dh1.txt").filter_map(read_file).sorted()
-      == ["", "", "# failed\n", "# killed\n"]
-  })
-}
-
-// The path of `name` in the folder of the copy `file`. COPY stands for the copy's own name.
-fn beside(file: Str, name: Str) -> Text {
-  (folder, some(copy_name)) = file.cut_last('/') else panic("{file} has no folder")
-  "{folder}/{name.replace("COPY", copy_name)}"
-}
-
-// Expects later runs to name just `files` and to leave them as they are, and the folder to go once
-// they've been deleted.
-fn expect_left_until_deleted(files: [Text]) {
-  contents = files.map(read_file)
-  for _ in 0..2 { expect run_command("dh1.txt").stderr == notices(files) }
-  expect files.map(read_file) == contents
-
-  for file in files { scenarios.remove_file(file) }
-  expect run_command("dh1.txt").stderr == ""
-  expect not has_copy_folder()
-}
-
-test "a log that's saved beside the copy stays, whatever its name" with scenarios {
-  name = each("dh1.log", "dh1", "DH1.TXT", "mine.txt", "COPY.new")
-  in_project([], hole_text: none, () => {
-    (process, file) = start_editing("dh1.txt")
-    log = beside(file, name)
-    write_file(log, first)
-
-    ended = result_of(process)
-    expect read_file(log) == first
-    expect ended == CommandResult { stdout: unchanged, stderr: notices([log]) }
-
-    expect_left_until_deleted([log])
-  })
-}
-
-test "what a failed editor rescued or renamed stays, and so does any copy beside it"
-    with scenarios {
-  (name, is_renamed) =
-    each((".COPY.swp", false), ("COPY.save", false), ("COPY~", true), ("mine.txt", true))
-  in_project([], hole_text: none, () => {
-    (process, file) = start_editing("dh1.txt")
-    var left: List<Text> = [beside(file, name)]
-    write_file(left[0], first)
-    if is_renamed { scenarios.remove_file(file) } else { left.push(file) }
-    write_file("editor-fails", "")
-
-    ended = result_of(process)
-    expect read_file(left[0]) == first
-    expect ended == CommandResult {
-      exit_code: 2,
-      stderr: notices(left) + "lithcheck: the editor exited with 1\n",
-    }
-
-    expect read_file("dh1.txt") is none and read_file("dh1.txt.draft") is none
-    scenarios.remove_file("editor-fails")
-    expect_left_until_deleted(left)
-  })
-}
-
-test "a helper file isn't one any more if a log is saved in it" with scenarios {
-  in_project([], () => {
-    (process, file) = start_editing("dh1.txt")
-    helper = file.trim_suffix("-draft.txt")
-    expect read_file(helper) == ""
-    write_file(helper, good)
-
-    ended = result_of(process)
-    expect ended.stderr == notices([helper])
-    expect_left_until_deleted([helper])
-  })
-}
-
-test "a backup goes with the copy if the editor ends well" with scenarios {
-  in_project([], hole_text: none, () => {
-    (process, file) = start_editing("dh1.txt")
-    write_file("{file}~", read_file(file) else panic("no copy"))
-    write_file(file, first)
-
-    ended = result_of(process)
-    expect ended == CommandResult { stdout: saved }
-    expect read_file("dh1.txt") == first
-    expect not has_copy_folder()
-  })
-}
-
-// Where an editor, or the geologist, may put a file in the copy's folder.
-table Spot      | pattern: Str {
-  editors_copy  | "COPY"
-  backup        | "COPY~"
-  other_backup  | "mine.txt~"
-  swap          | ".COPY.swp"
-  text          | "mine.txt"
-  inner_tilde   | "dh1~1"
-  like_a_helper | "tmp-1-notes"
-  like_a_copy   | "tmp-1-2-3-4-draft.txt"
-  nested        | "old~/dh1.txt"
-  nested_backup | "old~/more/dh1.txt~"
-}
-
-table Contents | text: Str {
-  passing      | good
-  faulty       | bad
-  blank        | ""
-  as_shown     | first
-}
-
-type FileStep = save(Spot, Contents) | move_copy(Spot) | delete_copy
-type FileSteps = List<FileStep> where it.size <= 5
-
-test "whatever is done in the copy's folder, all that should stay does, and is named" (
-  steps: FileSteps,
-  is_failing: Bool,
-) with scenarios {
-  in_project([], () => {
-    (process, file) = start_editing("dh1.txt")
-    var files = Map<Text, Text>()
-    files[file] = first
-    for step in steps {
-      (spot, text) = match step {
-        :save(to, contents) => (to, Text(contents.text))
-        :move_copy(_) | :delete_copy => {
-          moved = files.swap_remove(file) else continue
-          scenarios.remove_file(file)
-          :move_copy(to) = step else continue
-          (to, moved)
-        }
-      }
-
-      write_file(beside(file, spot.pattern), text)
-      files[beside(file, spot.pattern)] = text
-    }
-
-    if is_failing { write_file("editor-fails", "") }
-
-    ended = result_of(process)
-    if not is_failing and files.has(file) {
-      files.retain((name, _) => name != file and not name.ends_with("~"))
-    } else if files.size == 1 and files.get(file) == first {
-      files.clear()
-    }
-
-    for name, text in files { expect read_file(name) == text }
-    named = ended.stderr.lines().filter(line => line.starts_with(notice_start("dh1.txt")))
-    expect named == notices(files.keys()).lines()
-    expect has_copy_folder() == not files.is_empty()
-
-    scenarios.remove_file("editor-fails")
-    scenarios.remove_file("dh1.txt.draft")
-    expect_left_until_deleted(files.keys())
-  })
-}
-
-test "a folder that can't be listed is reported, and the run goes on" with scenarios {
-  in_project([good], () => {
-    write_file("dh1.txt.unfinished-00000000/copy.txt", bad)
-    set_mode("dh1.txt.unfinished-00000000", 0)
-    ended = run_command("dh1.txt")
-    expect ended.stderr
-      == "Can't look for unfinished edits: ./dh1.txt.unfinished-00000000: access is denied\n"
-    expect ended.exit_code == 0 and read_file("dh1.txt") == good
-  })
-}
-
-test "wherever a run is killed or its disk fails, what was saved in the editor can be found"
-    with scenarios {
-  set_time_limit(120s)
-  (text, is_failing) = each((good, false), (bad, false), (good, true))
-  in_project([text], () => {
-    write_file("holes/dh3.txt", first)
-    if is_failing { write_file("editor-fails", "") }
-    simulate(() => {
-      _ = run_command("holes/dh3.txt")
-      if read_file("editor-has-saved") is none { return }
-
-      expect left_in("holes").any(name => {
-        not file_trees.is_unfinished(name) and (read_file("holes/{name}") else "").ends_with(text)
-      })
-    })
-  })
-}
-
-test "wherever a run is killed or its disk fails, no helper file is named or outlasts the copy"
-    with scenarios {
-  set_time_limit(120s)
-  in_project([], () => {
-    simulate(() => { _ = run_command("dh1.txt") })
-    files = left_in(".").filter(name => name.ends_with("-draft.txt"))
-    scenarios.remove_file("dh1.txt.draft")
-    expect run_command("dh1.txt").stderr == notices(files)
-    if files.is_empty() { expect not has_copy_folder() }
-
-    // The simulation may cut the power after any later run. That undoes a copy that was never
-    // synced, and so never given to the editor, which mustn't be taken for that run's doing.
-    power_loss()
-    expect_left_until_deleted(files.filter(file => read_file(file) is not none))
-  })
-}
-
-test "a run that ends by itself leaves only the hole and any draft" with scenarios {
-  in_project([good, bad, "", bad], () => {
-    write_file("holes/dh5.txt", first)
-    expect run_command("holes/dh5.txt").exit_code == 0
-    expect left_in("holes") == ["dh5.txt"]
-
-    // These quit, cancel, have an editor that fails with no change, and have no editor.
-    expect run_command("holes/dh5.txt").exit_code == 1
-    expect run_command("holes/dh5.txt").stderr.ends_with(canceled)
-    scenarios.remove_file("typed-4")
-    write_file("editor-fails", "")
-    expect run_command("holes/dh5.txt").exit_code == 2
-    expect run_command("EDITOR= holes/dh5.txt").exit_code == 2
-    expect left_in("holes") == ["dh5.txt", "dh5.txt.draft"]
   })
 }
 
