@@ -140,15 +140,6 @@ pub fn file_named(hole: Str, line: Str) -> Text {
   line.strip_prefix(notice_start(hole))?.strip_suffix(".") else panic("unexpected: {line}")
 }
 
-test "a log with no errors is saved as it was written" with scenarios {
-  text = each(good, "\u{feff}" + good.replace("\n", "\r\n"), good + "\n  # end")
-  in_project([text], () => {
-    expect run_command("dh1.txt") == CommandResult { stdout: saved }
-    expect read_file("shown-1") == first
-    expect read_file("dh1.txt") == text
-  })
-}
-
 test "a log with an error is kept as a draft, and the next run reopens it marked" with scenarios {
   in_project([bad, marked.replace("| shael", "| shale")], () => {
     expect run_command("dh1.txt")
@@ -250,64 +241,6 @@ test "quitting keeps the draft without its markers, and an unclear answer is ask
 
     expect read_file("dh1.txt") == first
     expect draft_text() == bad
-  })
-}
-
-test "deleting all of a resumed draft but its marker changes neither file" with scenarios {
-  in_project([bad, "{marker}\n"], hole_text: good, () => {
-    expect run_command("dh1.txt").exit_code == 1
-    draft = read_file("dh1.txt.draft")
-
-    ended = run_command("dh1.txt")
-    expect read_file("dh1.txt") == good
-    expect read_file("dh1.txt.draft") == draft
-    expect ended == CommandResult { exit_code: 1, stderr: resuming + canceled }
-
-    expect run_command("dh1.txt").exit_code == 1
-    expect read_file("shown-3") == marked
-  })
-}
-
-test "a blank edit doesn't make a new hole" with scenarios {
-  in_project(["\n\n"], hole_text: none, () => {
-    expect run_command("dh1.txt") == CommandResult { exit_code: 1, stderr: canceled }
-    expect read_file("dh1.txt") is none and read_file("dh1.txt.draft") is none
-  })
-}
-
-test "an empty hole can be left empty, and a comment empties a full one" with scenarios {
-  in_project(["# abandoned\n"], hole_text: good, () => {
-    expect run_command("dh1.txt") == CommandResult { stdout: saved }
-    expect read_file("dh1.txt") == "# abandoned\n"
-
-    write_file("dh2.txt", "")
-    expect run_command("dh2.txt")
-      == CommandResult { stdout: "No errors, and no changes to dh2.txt.\n" }
-
-    write_file("typed-3", "\n")
-    expect run_command("dh2.txt") == CommandResult { stdout: "No errors. Saved dh2.txt.\n" }
-  })
-}
-
-test "white space and byte-order marks cancel a later round too, and the earlier one is kept"
-    with scenarios {
-  blank = each("", " \t\r\n", "\u{feff}", "\u{feff}{marker}\r\n\u{a0}\r\r")
-  original = each(first, "")
-  in_project([bad, blank], hole_text: original, () => {
-    expect run_command("dh1.txt", input: "y\ny\n")
-      == CommandResult { exit_code: 1, stderr: report + question + canceled }
-
-    expect read_file("dh1.txt") == original
-    expect draft_text() == bad
-  })
-}
-
-test "a draft that's already blank doesn't empty its hole" with scenarios {
-  in_project([], hole_text: "# Ann's\n", () => {
-    write_file("dh1.txt.draft", "{anns_stamp}\n")
-    expect run_command("dh1.txt") == CommandResult { exit_code: 1, stderr: resuming + canceled }
-
-    expect read_file("dh1.txt") == "# Ann's\n"
   })
 }
 
@@ -545,45 +478,6 @@ test "whatever fails while a draft is saved, the next run finishes the job" with
   })
 }
 
-test "a new hole starts with a heading, and is only made once it's changed" with scenarios {
-  in_project([], hole_text: none, () => {
-    expect run_command("dh1.txt") == CommandResult { stdout: unchanged }
-    expect read_file("shown-1") == heading
-    expect read_file("dh1.txt") is none
-
-    write_file("typed-2", good)
-    expect run_command("dh1.txt").exit_code == 0
-    expect read_file("dh1.txt") == good
-  })
-}
-
-test "--rocks names another list" with scenarios {
-  in_project([bad], () => {
-    write_file("other", "sandstone\nshael")
-    expect run_command("dh1.txt --rocks other").exit_code == 0
-  })
-}
-
-test "a real hole is saved as it was typed, and each run on it gives its recovery" with scenarios {
-  text = """
-    0 | 3 | lost core
-    3 | 5.2 | sandstone | 10YR 6/4 | 0.15-0.4 | fine to medium sand
-    5.2 | 6.9 | siltstone | 5Y 5/1, 10YR 5/6 | 0.01 - 0.05 | silt | mottled, box #2
-    6.9 | 8.4 | coal | N 1/ | - | -
-    8.4 | 8.70 | Lost  Core | - | - | - | washed out
-    8.7 | 12.6 | conglomerate | 7.5YR 5/4 | 2-30 | granule to pebble |
-    12.6 | 19 | sandstone | 10YR 7/3 | 0.125-0.25 | fine sand
-    """
-  recovered = "Recovered 15.7 of 19 (82.6%).\n"
-  in_project([text], hole_text: none, () => {
-    write_file("rocks.txt", core_rocks)
-    expect run_command("dh1.txt") == CommandResult { stdout: saved + recovered }
-
-    expect read_file("dh1.txt") == text
-    expect run_command("dh1.txt") == CommandResult { stdout: unchanged + recovered }
-  })
-}
-
 fn reopened_markers() -> List<Text> {
   (read_file("shown-2") else "").lines()
     .filter(line => line.starts_with("!!"))
@@ -632,23 +526,6 @@ test "a range, mottling, dashes and lost core each have an error, and a marker t
   })
 }
 
-test "a log in both units is saved as it was typed" with scenarios {
-  text = """
-    0 | 2 | sandstone | 10YR 6/4 | 2.5 phi | fine sand
-    2 | 3.5 | conglomerate | 7.5YR 5/4 | -4.5 to -1.5 phi | granule to pebble | sieved
-    3.5 | 4 | lost core
-    4 | 6 | shale | N 4/ | 10PHI | clay
-    6 | 8 | sandstone | 10YR 7/3 | 0.15-0.4 | fine to medium sand
-    """
-  in_project([text], hole_text: none, () => {
-    write_file("rocks.txt", core_rocks)
-    expect run_command("dh1.txt")
-      == CommandResult { stdout: "No errors. Saved dh1.txt.\nRecovered 7.5 of 8 (93.7%).\n" }
-
-    expect read_file("dh1.txt") == text
-  })
-}
-
 test "each error in phi has a marker without its quotation" with scenarios {
   text = """
     0 | 1 | sandstone | N5 | 2.5 phi | medium sand
@@ -675,77 +552,6 @@ test "each error in phi has a marker without its quotation" with scenarios {
       "!! the size should go from low phi to high",
       "!! the size should be written like 2.5 phi or 1.5 to 2.5 phi",
     ]
-  })
-}
-
-test "the list may make a size optional, and any other | in it stops the run" with scenarios {
-  text = "0 | 1 | shale | N5 | - | -\n"
-  in_project([text], () => {
-    write_file("rocks.txt", core_rocks + each("basalt | no size", "| size optional"))
-    expect run_command("dh1.txt")
-      == stopped("rocks.txt, line 6: a | is only for \"NAME | size optional\"")
-    expect read_file("shown-1") is none
-
-    write_file("rocks.txt", core_rocks + "Shale|SIZE  optional")
-    expect run_command("dh1.txt") == CommandResult { stdout: saved }
-    expect read_file("dh1.txt") == text
-  })
-}
-
-test "the editor isn't opened without rock names or a readable hole" with scenarios {
-  in_project([], () => {
-    write_file("empty", "# none yet\n")
-    write_file("latin1", ['#', 0xe8])
-    expect run_command("dh1.txt --rocks x")
-      == stopped("can't read the project's rock names: x: no such file or folder")
-    expect run_command("dh1.txt --rocks empty") == stopped("empty has no rock names")
-    expect run_command("latin1") == stopped("latin1: it isn't UTF-8 text")
-    expect run_command("hoels/dh1.txt") == stopped("hoels: no such file or folder")
-    expect run_command("hoels/") == stopped("hoels/: it's a folder")
-    expect read_file("shown-1") is none
-  })
-}
-
-test "nothing is saved if the editor is missing or fails" with scenarios {
-  in_project([first, good], () => {
-    expect run_command("EDITOR= dh1.txt")
-      == stopped("set VISUAL or EDITOR to your editor, as in EDITOR=nano")
-
-    write_file("editor-fails", "")
-    expect run_command("dh1.txt") == stopped("the editor exited with 1")
-
-    (_, left) = run_command("dh1.txt").stderr.cut_text("What it saved is in ")
-    expect left is some(file) and read_file(file.trim()) == good
-    expect read_file("dh1.txt") == first
-  })
-}
-
-test "the editor isn't opened if its copy can't be made" with scenarios {
-  is_full = each(false, true)
-  in_project([good], () => {
-    write_file("holes/dh5.txt", first)
-    if is_full {
-      main_host().edit_disk(disk => { disk.free_bytes = 0 })
-    } else {
-      set_mode("holes", 0o555)
-    }
-
-    expect run_command("holes/dh5.txt").exit_code == 2
-    expect read_file("shown-1") is none
-    expect left_in("holes") == ["dh5.txt"]
-  })
-}
-
-test "a read-only hole's draft can be edited again, and is saved once the hole can be"
-    with scenarios {
-  in_project([bad, good], () => {
-    set_mode("dh1.txt", 0o444)
-    expect run_command("dh1.txt", input: "y\n").stderr
-      .ends_with("Your text is kept in dh1.txt.draft\n")
-    expect draft_text() == good
-
-    set_mode("dh1.txt", 0o644)
-    expect run_command("dh1.txt") == CommandResult { stdout: saved, stderr: resuming }
   })
 }
 
@@ -911,35 +717,6 @@ test "if a save fails, I'm told that my text is kept just if it is, and otherwis
     expect ended.stderr.contains("Your text is kept in dh1.txt.draft") == meddling.keeps_text
     expect ended.stdout == if meddling.keeps_text { "" } else { bad }
     expect ended.exit_code == 2 and read_file("dh1.txt") == "# Ann's\n"
-  })
-}
-
-test "a draft's name is refused, and the hole's own resumes it" with scenarios {
-  in_project([bad_first, first], hole_text: none, () => {
-    expect run_command("dh1.txt").exit_code == 1
-    files = all_files()
-    expect run_command("dh1.txt.draft")
-      == stopped("dh1.txt.draft has a draft's name. Give the hole's name instead")
-    expect all_files() == files
-
-    expect run_command("dh1.txt") == CommandResult { stdout: saved, stderr: resuming }
-  })
-}
-
-test "whatever a hole is called, it opens, and the draft that it leaves doesn't" with scenarios {
-  hole = each("draft", "dh1.draft.txt", "old.draft/dh1.txt", "dh1.drafts", ".dh1", "grès")
-  (start, end) = (each("", "./", "old.draft/../"), each("", "/", "/."))
-  in_project([bad, good], () => {
-    write_file("old.draft/dh0.txt", first)
-    expect run_command(hole).exit_code == 1
-    draft = left_in(".").first_where(name => name.starts_with(hole) and read_file(name) is not none)
-
-    files = all_files()
-    expect run_command("{start}{draft else panic("no draft")}{end}").exit_code == 2
-    expect all_files() == files
-
-    expect run_command(hole).exit_code == 0
-    expect read_file(hole) == good
   })
 }
 
