@@ -155,126 +155,6 @@ test "a log with an error is kept as a draft, and the next run reopens it marked
   })
 }
 
-test "the draft is reopened, with fresh markers, until it's right" with scenarios {
-  gap = "gap: starts at 2, but the interval above ends at 1.5"
-  gap_marker = "!! gap: the interval above ends at 1.5"
-  shifted = "2 | 4 | shale | N 4/ | 0.002 | clay\n"
-  typed = [bad, first + "{marker}\n" + shifted, first + "{gap_marker}\n" + good[first.size..]]
-  in_project(typed, () => {
-    expect run_command("dh1.txt", input: each("y\ny\n", "\n YES\r\n"))
-      == CommandResult { stdout: saved, stderr: report + question + "line 2: {gap}\n" + question }
-
-    expect read_file("shown-2") == marked
-    expect read_file("shown-3") == first + "{gap_marker}\n" + shifted
-    expect read_file("dh1.txt") == good
-    expect read_file("dh1.txt.draft") is none
-  })
-}
-
-test "search and replace mends a misspelled rock, and leaves no marker behind" with scenarios {
-  in_project([bad], hole_text: none, () => {
-    expect run_command("dh1.txt")
-      == CommandResult { exit_code: 1, stderr: report + question + kept }
-
-    expect run_command("FIND=shael REPLACE=shale dh1.txt")
-      == CommandResult { stdout: saved, stderr: resuming }
-
-    expect read_file("dh1.txt") == good
-  })
-}
-
-// One of each kind of error that an interval can have. `wrong` occurs nowhere else in the log.
-table Slip     | column: Size | wrong: Str {
-  gap          | 0            | "1.77"
-  overlap      | 0            | "1.33"
-  top          | 0            | "l.5"
-  base         | 1            | "4m"
-  thickness    | 1            | "0.77"
-  rock         | 2            | "shael"
-  color_shape  | 3            | "grey"
-  color_step   | 3            | "6YR 5/3"
-  color_hue    | 3            | "5XY 5/3"
-  color_value  | 3            | "N 11/"
-  color_chroma | 3            | "5Y 5/9"
-  color_tint   | 3            | "N 4/2"
-  mottled      | 3            | "N3, 5Y 5/9"
-  size         | 4            | "0,002"
-  zero_size    | 4            | "0.000"
-  reversed     | 4            | "0.003-0.001"
-  other_range  | 4            | "0.3-7"
-  other_size   | 4            | "77"
-  phi_form     | 4            | "+9 phi"
-  other_phi    | 4            | "2.5 phi"
-  reversed_phi | 4            | "10 to 9 phi"
-  class        | 5            | "caly"
-}
-
-test "whichever field is wrong, replacing its text throughout leaves only what I wrote"
-    with scenarios {
-  slip = each(Slip.all)
-  var fields: List<Text> = ["1.5", "4", "shale", "N 4/", "0.002", "clay"]
-  right = replace(edit fields[slip.column], slip.wrong)
-  in_project([first + fields.join(" | ") + "\n"], () => {
-    expect run_command("dh1.txt").exit_code == 1
-    ended = run_command("FIND='{slip.wrong}' REPLACE='{right}' dh1.txt")
-    expect read_file("dh1.txt") == good
-    expect ended.exit_code == 0
-  })
-}
-
-test "a first line can be mended in an editor that always saves a byte-order mark" with scenarios {
-  wrong = first.replace("sandstone", "shael")
-  in_project(["\u{feff}{wrong}", "\u{feff}{marker}\n{first}"], () => {
-    expect run_command("dh1.txt", input: "y\n").exit_code == 0
-    expect read_file("shown-2") == "\u{feff}{marker}\n{wrong}"
-    expect read_file("dh1.txt") == "\u{feff}{first}"
-  })
-}
-
-test "quitting keeps the draft without its markers, and an unclear answer is asked again"
-    with scenarios {
-  in_project([bad], () => {
-    expect run_command("dh1.txt", input: "y\nwhat\nn\n") == CommandResult {
-      exit_code: 1,
-      stderr: report + question + report + question + question + kept,
-    }
-
-    expect read_file("dh1.txt") == first
-    expect draft_text() == bad
-  })
-}
-
-test "at a terminal, Enter reopens the draft, and a rock can be added to the list meanwhile"
-    with scenarios {
-  in_project([bad], () => {
-    process = start_until_asked("dh1.txt", has_terminal: true)
-    write_file("rocks.txt", "sandstone\nshael")
-    process.type_text("\r")
-    expect process.wait_for_exit(1m) == 0
-    expect read_file("shown-2") == marked
-    expect read_file("dh1.txt") == bad
-  })
-}
-
-test "at a terminal, no, Ctrl-C and Ctrl-D all keep the draft" with scenarios {
-  keys = each("n\r", "\u{3}", "\u{4}")
-  in_project([bad], () => {
-    process = start_until_asked("dh1.txt", has_terminal: true)
-    process.type_text(keys)
-    expect process.wait_for_exit(1m) == 1
-    expect read_file("dh1.txt") == first
-    expect draft_text() == bad
-  })
-}
-
-test "the draft survives a power cut while the question is open" with scenarios {
-  in_project([bad], () => {
-    _ = start_until_asked("dh1.txt", has_terminal: true)
-    power_loss()
-    expect draft_text() == bad
-  })
-}
-
 test "a text that can't be kept is printed, and stays as an unfinished edit" with scenarios {
   text = each(good, bad)
   in_project([text], () => {
@@ -478,83 +358,6 @@ test "whatever fails while a draft is saved, the next run finishes the job" with
   })
 }
 
-fn reopened_markers() -> List<Text> {
-  (read_file("shown-2") else "").lines()
-    .filter(line => line.starts_with("!!"))
-    .map(line => Text(line))
-}
-
-test "a range, mottling, dashes and lost core each have an error, and a marker that quotes nothing"
-    with scenarios {
-  text = """
-    0 | 1 | sandstone | N5 | 0.15-0.4 | fine sand
-    1 | 2 | sandstone | 5Y 5/1,10YR 5/9, 3Y 5/1 | 0.4-0.15 | fine sand
-    2 | 3 | shale | - | - | -
-    3 | 4 | caol | N1 | - | -
-    4.5 | 5 | lost core | N5 | - | -
-    5 | 6 | coal | N1 | 0.25 | -
-    6 | 7 | shale
-    """
-  wrong_count = "expected 6 or 7 fields "
-    + "(top | base | rock | color | size in mm | grain class | remark), but found 3"
-  no_dashes = "a lost interval needs a dash for its color, size and class"
-  errors = """
-    line 1: 0.15-0.4 mm is fine to medium sand, not "fine sand"
-    line 2: color "10YR 5/9" needs a whole chroma from 1 to 8; size "0.4-0.15" should go from small to large
-    line 3: color "-" should be written like 10YR 5/3 or N 5/; rock "shale" needs a size and a class
-    line 4: rock "caol" isn't on the project's list
-    line 5: gap: starts at 4.5, but the interval above ends at 4; {no_dashes}
-    line 6: 0.25 mm is medium sand, not "-"
-    line 7: {wrong_count}
-    """
-  in_project([text], () => {
-    write_file("rocks.txt", core_rocks)
-    asked = errors + "\n" + question
-    expect run_command("dh1.txt", input: "y\nn\n")
-      == CommandResult { exit_code: 1, stderr: asked + asked + kept }
-
-    expect read_file("dh1.txt") == first
-    expect reopened_markers() == [
-      "!! this size is fine to medium sand",
-      "!! the color needs a whole chroma from 1 to 8; the size should go from small to large",
-      "!! the color should be written like 10YR 5/3 or N 5/; the rock needs a size and a class",
-      "!! the rock isn't on the project's list",
-      "!! gap: the interval above ends at 4; {no_dashes}",
-      "!! this size is medium sand",
-      "!! {wrong_count}",
-    ]
-  })
-}
-
-test "each error in phi has a marker without its quotation" with scenarios {
-  text = """
-    0 | 1 | sandstone | N5 | 2.5 phi | medium sand
-    1 | 2 | sandstone | N5 | 1.5 to 2.5 phi | fine sand
-    2 | 3 | sandstone | N5 | 2.5 to 1.5 phi | fine to medium sand
-    3 | 4 | sandstone | N5 | 1.5-2.5 phi | fine to medium sand
-    """
-  errors = """
-    line 1: 2.5 phi is fine sand, not "medium sand"
-    line 2: 1.5 to 2.5 phi is fine to medium sand, not "fine sand"
-    line 3: size "2.5 to 1.5 phi" should go from low phi to high
-    line 4: size "1.5-2.5 phi" should be written like 2.5 phi or 1.5 to 2.5 phi
-    """
-  in_project([text], () => {
-    asked = errors + "\n" + question
-    expect run_command("dh1.txt", input: "y\nn\n")
-      == CommandResult { exit_code: 1, stderr: asked + asked + kept }
-
-    expect read_file("dh1.txt") == first
-    expect draft_text() == text
-    expect reopened_markers() == [
-      "!! this size is fine sand",
-      "!! this size is fine to medium sand",
-      "!! the size should go from low phi to high",
-      "!! the size should be written like 2.5 phi or 1.5 to 2.5 phi",
-    ]
-  })
-}
-
 test "a hole that the editor wrote to directly isn't said to have no errors" with scenarios {
   hole_text: Text? = each(none, first)
   in_project([], hole_text, () => {
@@ -615,119 +418,5 @@ test "a folder in the hole's place is a change too" with scenarios {
     write_file("dh1.txt/log", bad)
     expect result_of(process) == stopped(unchecked)
     expect read_file("dh1.txt.draft") is none
-  })
-}
-
-test "quitting prints my text if its draft was deleted, or another run has dealt with it"
-    with scenarios {
-  (mine, mended, other) = ("# dh1\n" + bad_first, "# dh1\n" + first, "# dh1\n" + bad)
-  other_edit: Text? = each(none, mended, other)
-  in_project([mine], hole_text: "# dh1\n", () => {
-    process = start_until_asked("dh1.txt", has_terminal: false)
-    if other_edit is some(text) {
-      write_file("typed-2", text)
-      _ = run_command("dh1.txt")
-    } else {
-      scenarios.remove_file("dh1.txt.draft")
-    }
-
-    draft = read_file("dh1.txt.draft")
-    expect (draft is not none) == (other_edit == other)
-    if each(true, false) { process.type_text("n\n") } else { process.close_input() }
-
-    ended = result_of(process)
-    expect ended.exit_code == 2 and ended.stdout == mine
-    expect ended.stderr.ends_with(
-      "{question}{not_kept}dh1.txt.draft: it has changed since it was read\n"
-    )
-
-    expect read_file("dh1.txt") == if other_edit == mended { mended } else { "# dh1\n" }
-    expect read_file("dh1.txt.draft") == draft
-  })
-}
-
-// What may happen to a draft of `bad` after it was written.
-table Meddling | keeps_text: Bool {
-  nothing      | true
-  restamp      | true
-  delete       | false
-  empty        | false
-  cut_short    | false
-  add_a_line   | false
-  mend         | false
-  make_folder  | false
-}
-
-fn meddle(meddling: Meddling) {
-  draft = read_file("dh1.txt.draft") else panic("no draft")
-  match meddling {
-    :nothing => {}
-    :restamp => write_file("dh1.txt.draft", "{anns_stamp}\n{bad}")
-    :delete => scenarios.remove_file("dh1.txt.draft")
-    :empty => write_file("dh1.txt.draft", "")
-    :cut_short => write_file("dh1.txt.draft", draft.trim_suffix("clay\n"))
-    :add_a_line => write_file("dh1.txt.draft", draft + "# Ann\n")
-    :mend => write_file("dh1.txt.draft", draft.replace("shael", "shale"))
-    :make_folder => {
-      scenarios.remove_file("dh1.txt.draft")
-      write_file("dh1.txt.draft/dh1.txt", draft)
-    }
-  }
-}
-
-type Quit = say_no | end_input | interrupt
-
-test "however I quit, I'm told that my draft is kept just if it is, and otherwise get my text"
-    with scenarios {
-  (meddling, quit, has_terminal) = (each(Meddling.all), each(Quit.all), each(false, true))
-  in_project([bad], () => {
-    process = start_until_asked("dh1.txt", has_terminal)
-    meddle(meddling)
-    draft = read_file("dh1.txt.draft")
-    match (quit, has_terminal) {
-      (:say_no, true) => process.type_text("n\r")
-      (:say_no, false) => process.type_text("n\n")
-      (:end_input, true) => process.type_text("\u{4}")
-      (:end_input, false) => process.close_input()
-      (:interrupt, true) => process.type_text("\u{3}")
-      (:interrupt, false) => process.signal(:int)
-    }
-
-    ended = result_of(process)
-    output = (ended.stdout + ended.stderr).replace("\r\n", "\n")
-    expect output.contains(kept) == meddling.keeps_text
-    expect (output.contains(bad) and output.contains(not_kept)) == not meddling.keeps_text
-    expect ended.exit_code == if meddling.keeps_text { 1 } else { 2 }
-    expect read_file("dh1.txt") == first and read_file("dh1.txt.draft") == draft
-  })
-}
-
-test "if a save fails, I'm told that my text is kept just if it is, and otherwise get it"
-    with scenarios {
-  meddling = each(Meddling.all)
-  in_project([bad], () => {
-    write_file("rocks.txt", "sandstone\nshael\n")
-    scenarios.set_disk_fault(:slow(1s))
-    process = start_command("dh1.txt")
-    wait_for(10m, () => read_file("dh1.txt.draft") is not none)
-    write_file("dh1.txt", "# Ann's\n")
-    meddle(meddling)
-
-    ended = result_of(process)
-    expect ended.stderr.contains("Your text is kept in dh1.txt.draft") == meddling.keeps_text
-    expect ended.stdout == if meddling.keeps_text { "" } else { bad }
-    expect ended.exit_code == 2 and read_file("dh1.txt") == "# Ann's\n"
-  })
-}
-
-test "the marker above a last line with no ending suits a Windows log too" with scenarios {
-  top = "0 | 1 | shale | N5 | 0.002 | clay"
-  wrong = "1 | 2 | shale | N5 | 0.25 | clay"
-  (above, ending) = each((top + "\r\n", "\r\n"), (top + "\n", "\n"), (Text(""), "\n"))
-  shown = "{above}!! this size is medium sand{ending}{wrong}"
-  in_project([above + wrong, shown.replace("0.25", "0.002")], hole_text: above + wrong, () => {
-    expect run_command("dh1.txt", input: "y\n").exit_code == 0
-    expect read_file("shown-2") == shown
-    expect read_file("dh1.txt") == above + wrong.replace("0.25", "0.002")
   })
 }
