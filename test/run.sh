@@ -40,6 +40,23 @@ echo y | expect_exit 0 'sh mend' holes/dh1
 cmp good holes/dh1
 [ "$(ls -A holes)" = dh1 ]
 
+# VISUAL comes before EDITOR, unless it's empty.
+mkdir chosen
+(export VISUAL='cp good'; expect_exit 0 'cp bad' chosen/dh1.txt < /dev/null)
+echo 'No errors. Saved chosen/dh1.txt.' | cmp - out
+cmp good chosen/dh1.txt
+rm chosen/dh1.txt
+(export VISUAL=; expect_exit 0 'cp good' chosen/dh1.txt)
+echo 'No errors. Saved chosen/dh1.txt.' | cmp - out
+cmp good chosen/dh1.txt
+
+# An editor that's killed before it saves leaves nothing behind.
+mkdir unsaved
+expect_exit 2 'kill -TERM $$; :' unsaved/dh1.txt
+echo 'lithcheck: the editor failed: killed(15)' | cmp - err
+[ ! -s out ]
+[ -z "$(ls -A unsaved)" ]
+
 # A link either way between a hole and its draft is refused, whether or not the file is there yet.
 mkdir links
 cp good links/a

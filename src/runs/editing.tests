@@ -42,6 +42,13 @@ test "a blank edit doesn't make a new hole" with scenarios {
   })
 }
 
+test "a zero-width space is blank too" with scenarios {
+  in_project(["\u{200b}\n"], () => {
+    expect run_command("dh1.txt") == CommandResult { exit_code: 1, stderr: canceled }
+    expect read_file("dh1.txt") == first and read_file("dh1.txt.draft") is none
+  })
+}
+
 test "an empty hole can be left empty, and a comment empties a full one" with scenarios {
   in_project(["# abandoned\n"], hole_text: good, () => {
     expect run_command("dh1.txt") == CommandResult { stdout: saved }

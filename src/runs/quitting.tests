@@ -3,8 +3,8 @@ import server/scenarios {
   CommandResult, power_loss, read_file, run_command, start_command, wait_for, write_file,
 }
 import ../main {
-  anns_stamp, bad, bad_first, draft_text, first, in_project, kept, marked, not_kept, question,
-  report, result_of, start_until_asked,
+  anns_stamp, bad, bad_first, draft_text, file_named, first, in_project, kept, marked, not_kept,
+  question, report, result_of, start_until_asked,
 }
 
 // What may happen to a draft of `bad` after it was written.
@@ -107,6 +107,22 @@ test "quitting prints my text if its draft was deleted, or another run has dealt
 
     expect read_file("dh1.txt") == if other_edit == mended { mended } else { "# dh1\n" }
     expect read_file("dh1.txt.draft") == draft
+  })
+}
+
+test "if the draft is deleted and I reopen it, my text is printed and its marked copy stays"
+    with scenarios {
+  in_project([bad_first], hole_text: none, () => {
+    process = start_until_asked("dh1.txt", has_terminal: false)
+    scenarios.remove_file("dh1.txt.draft")
+    process.type_text("y\n")
+
+    ended = result_of(process)
+    expect ended.exit_code == 2 and ended.stdout == bad_first
+    [_, _, notice, last] = ended.stderr.lines() else panic("unexpected: {ended.stderr}")
+    expect read_file(file_named("dh1.txt", notice)) == "!! this size is medium sand\n{bad_first}"
+    expect last == "{not_kept}dh1.txt.draft: it has changed since it was read"
+    expect read_file("dh1.txt") is none and read_file("dh1.txt.draft") is none
   })
 }
 

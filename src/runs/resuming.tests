@@ -1,8 +1,10 @@
 // The draft, from one run to the next.
-import server/scenarios { CommandResult, main_host, power_loss, read_file, run_command, write_file }
+import server/scenarios {
+  CommandResult, main_host, power_loss, read_file, read_file_bytes, run_command, write_file,
+}
 import ../main {
   anns_stamp, bad, draft_text, first, good, in_project, kept, marked, question, remedy, report,
-  resuming, saved, stopped,
+  result_of, resuming, saved, start_editing, stopped,
 }
 
 type Action = add_comment | add_error | retype | erase | change_elsewhere | delete_draft
@@ -20,6 +22,48 @@ test "a log with an error is kept as a draft, and the next run reopens it marked
     expect read_file("shown-2") == marked
     expect read_file("dh1.txt") == good
     expect read_file("dh1.txt.draft") is none
+  })
+}
+
+test "if the list goes or is spoiled during the edit, the draft is kept for the next run"
+    with scenarios {
+  rocks = "sandstone\nshale\n"
+  is_deleted = each(true, false)
+  in_project([first], hole_text: none, () => {
+    (process, _) = start_editing("dh1.txt")
+    message = if is_deleted {
+      scenarios.remove_file("rocks.txt")
+      "can't read the project's rock names: rocks.txt: no such file or folder"
+    } else {
+      write_file("rocks.txt", rocks + "coal | no size\n")
+      "rocks.txt, line 3: a | is only for \"NAME | size optional\""
+    }
+
+    expect result_of(process) == stopped(message)
+    expect read_file("dh1.txt") is none and draft_text() == first
+
+    write_file("rocks.txt", rocks)
+    expect run_command("dh1.txt") == CommandResult { stdout: saved, stderr: resuming }
+    expect read_file("dh1.txt") == first
+  })
+}
+
+test "a letter that isn't UTF-8 is replaced in an edit, and stops the run in a draft"
+    with scenarios {
+  line = first.trim_end()
+  latin1 = concat(["{line} | gr", [0xe8], "s\n"])
+  in_project([], hole_text: none, () => {
+    write_file("typed-1", latin1)
+    error = "line 1: retype \u{fffd}, and save the file as UTF-8\n"
+    expect run_command("dh1.txt", input: "n\n")
+      == CommandResult { exit_code: 1, stderr: error + question + kept }
+    expect draft_text() == "{line} | gr\u{fffd}s\n"
+
+    stamp = (read_file("dh1.txt.draft") else panic("no draft")).cut('\n').0
+    draft = concat([stamp, "\n", latin1])
+    write_file("dh1.txt.draft", draft)
+    expect run_command("dh1.txt") == stopped("dh1.txt.draft: it isn't UTF-8 text")
+    expect read_file("shown-2") is none and read_file_bytes("dh1.txt.draft") == draft
   })
 }
 

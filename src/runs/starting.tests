@@ -4,6 +4,19 @@ import ../main {
   all_files, bad, bad_first, core_rocks, first, good, in_project, left_in, resuming, saved, stopped,
 }
 
+test "the command line names one hole, or asks for help" with scenarios {
+  in_project([first], hole_text: none, () => {
+    expect run_command("") == stopped("too few arguments for HOLE: expected 1 (see --help)")
+    expect run_command("dh1.txt dh2.txt")
+      == stopped("too many arguments for HOLE: expected 1 (see --help)")
+
+    help = run_command("--help")
+    expect help.exit_code == 0 and help.stdout.starts_with("usage: lithcheck [options] HOLE")
+    expect help.stdout.contains("--rocks FILE")
+    expect read_file("shown-1") is none
+  })
+}
+
 test "the editor isn't opened without rock names or a readable hole" with scenarios {
   in_project([], () => {
     write_file("empty", "# none yet\n")

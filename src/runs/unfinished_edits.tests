@@ -1,6 +1,8 @@
 // The editor's copy: what stays in its folder, and how later runs name it.
 import file_trees
-import server/scenarios { CommandResult, power_loss, read_file, run_command, write_file }
+import io
+import system
+import server/scenarios { CommandResult, main_host, power_loss, read_file, run_command, write_file }
 import ../main {
   bad, canceled, file_named, first, good, has_copy_folder, heading, in_project, left_in,
   notice_start, notices, result_of, saved, set_mode, start_editing, unchanged,
@@ -57,6 +59,17 @@ test "a backup goes with the copy if the editor ends well" with scenarios {
     ended = result_of(process)
     expect ended == CommandResult { stdout: saved }
     expect read_file("dh1.txt") == first
+    expect not has_copy_folder()
+  })
+}
+
+test "empty folders aren't named, and go with the copy" with scenarios {
+  in_project([first], hole_text: none, () => {
+    (process, file) = start_editing("dh1.txt")
+    main_host().run_function(() => io.make_folders(system.any_path(beside(file, "old/new"))))
+    expect left_in(".").has(beside(file, "old/new"))
+
+    expect result_of(process) == CommandResult { stdout: saved }
     expect not has_copy_folder()
   })
 }
