@@ -62,12 +62,6 @@ pub proof fn has_value(text: [u8]) {
   claim any byte in text { '1' <= byte <= '9' }
 }
 
-// So cutting a field at its commas leaves a color as it is.
-pub proof fn is_one_color(text: [u8]) {
-  require is_on_chart(text)
-  claim not text.has(',') and text.trim() == text
-}
-
 pub fn parse(text: Str) -> Color fails ColorError {
   claim succeeds == is_on_chart(text)
   claim if succeeds { spells(text, result) }

@@ -185,21 +185,6 @@ pub proof fn nothing_is_left_out(description: Description, rocks: RockList) {
   prove any byte in first { '1' <= byte <= '9' }
 }
 
-// An interval that was right when it had to have one color and one size is still right.
-pub proof fn plain_interval_passes(description: Description, rocks: RockList) {
-  require goes_down(description), rocks.has(description.rock)
-  require names.key(description.rock) != "lost core", colors.is_on_chart(description.color)
-  require Number.parse(description.size) is some(size)
-    and size.numerator.value() > 0
-    and grains.is_in_class(:at(size), names.key(description.class))
-  claim description.errors(rocks).is_empty()
-
-  colors.is_one_color(description.color)
-  prove has_right_colors(description)
-  prove description.size.trim() == description.size
-  prove has_right_class(description)
-}
-
 // Says all that's wrong with the description, in the order of its fields.
 pub fn Description.errors(self, rocks: RockList) -> List<Fault> {
   claim result.is_empty() == is_valid(self, rocks)

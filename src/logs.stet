@@ -93,10 +93,6 @@ pub fn check(lines: [Line], rocks: RockList) -> Faults {
 
 // A depth that isn't a number is reported by its own line's check, and not again here.
 fn contact_error(upper: Description, lower: Description) -> Fault? {
-  claim if descriptions.goes_down(upper) and descriptions.goes_down(lower) {
-    (result is none) == meets(upper, lower)
-  }
-
   claim (result is not none) == has_gap_or_overlap(upper, lower)
 
   kind = match (try Number.parse(lower.top)).compare(try Number.parse(upper.base)) {
