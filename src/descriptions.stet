@@ -5,7 +5,7 @@ import ./faults { Fault }
 import ./grains { Span }
 import ./markers
 import ./names { RockList }
-import ./numbers { Number, Signed }
+import ./numbers { Number }
 
 pub const columns = "top | base | rock | color | size in mm | grain class"
 
@@ -123,11 +123,11 @@ spec fn has_right_class_in_phi(description: Description) -> Bool {
 
   ends = description.size.lower_ascii().strip_suffix("phi") else return false
   (first, second) = ends.cut_text(" to ")
-  low = Signed.parse(first.trim()) else return false
+  low = Number.parse_signed(first.trim()) else return false
   class = names.key(description.class)
   if second is some(end) {
-    Signed.parse(end.trim()) is some(high)
-      and numbers.is_lower(low, high)
+    Number.parse_signed(end.trim()) is some(high)
+      and numbers.is_less(low, high)
       and grains.is_range_name(:at_phi(high), :just_above_phi(low), class)
   } else {
     grains.is_in_class(:at_phi(low), class)
@@ -316,7 +316,7 @@ fn classify_phi_size(written: Str) -> Span fails Fault {
   low = parse_phi_end(first, written)
   if second is some(end) {
     high = parse_phi_end(end, written)
-    if not low.is_below(high) {
+    if low.compare(high) != :less {
       fail field_error("size", written, "should go from low phi to high")
     }
 
@@ -327,7 +327,7 @@ fn classify_phi_size(written: Str) -> Span fails Fault {
   Span { finest: class, coarsest: class }
 }
 
-fn parse_phi_end(end: Str, whole_size: Str) -> Signed fails Fault {
-  Signed.parse(end.trim())
+fn parse_phi_end(end: Str, whole_size: Str) -> Number fails Fault {
+  Number.parse_signed(end.trim())
     else fail field_error("size", whole_size, "should be written like 2.5 phi or 1.5 to 2.5 phi")
 }

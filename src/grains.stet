@@ -1,6 +1,7 @@
 // The Wentworth scale. A size's phi is -log2 of its millimetres, so a boundary at phi p is exactly
 // 2^-p mm, and no logarithm is ever taken.
-import ./numbers { Number, Signed }
+import big { Integer }
+import ./numbers { Number }
 
 type Phi = Int where -8 <= it <= 8
 
@@ -23,7 +24,7 @@ pub table GrainClass | label: Str         | max_phi: Phi? {
 }
 
 // A size, or the sizes just below one, which are where a range stops. Those have a higher phi.
-pub spec type Place = at(Number) | just_below(Number) | at_phi(Signed) | just_above_phi(Signed)
+pub spec type Place = at(Number) | just_below(Number) | at_phi(Number) | just_above_phi(Number)
 
 // The phi of a power of two from 1/256 mm to 256 mm, which is given in 256ths of a millimetre.
 spec fn phi_of(size: Int) -> Int {
@@ -84,18 +85,19 @@ spec fn is_as_coarse(place: Place, class: GrainClass) -> Bool {
   reaches(place, 1 << (8 - phi), 256)
 }
 
-fn boundary(phi: Phi) -> Number { Number.ratio(u64(1 << (8 - phi)), 256) }
+// The finest boundary is 0.00390625 mm, and each step down in phi doubles it.
+fn boundary(phi: Phi) -> Number { Number(Integer.from_int(390_625 << (8 - phi)), places: 8) }
 
 fn is_within_phi(size: Number, phi: Phi) -> Bool {
   claim result == reaches(:at(size), 1 << (8 - phi), 256)
 
-  size.compare(boundary(phi)) != :less
+  size.compare_fraction(1 << (8 - phi), 256) != :less
 }
 
 fn is_beyond_phi(size: Number, phi: Phi) -> Bool {
   claim result == reaches(:just_below(size), 1 << (8 - phi), 256)
 
-  size.compare(boundary(phi)) == :greater
+  size.compare_fraction(1 << (8 - phi), 256) == :greater
 }
 
 pub fn classify(size: Number) -> GrainClass {
@@ -124,19 +126,19 @@ fn classify_just_below(limit: Number) -> GrainClass {
 }
 
 // Phi is compared as it is, since in millimetres it's only exact when it's whole.
-fn is_phi_at_most(phi: Signed, max: Phi) -> Bool {
+fn is_phi_at_most(phi: Number, max: Phi) -> Bool {
   claim result == reaches(:at_phi(phi), 1 << (8 - max), 256)
 
-  not Signed.whole(max).is_below(phi)
+  phi.compare_fraction(max, 1) != :greater
 }
 
-fn is_phi_below(phi: Signed, max: Phi) -> Bool {
+fn is_phi_below(phi: Number, max: Phi) -> Bool {
   claim result == reaches(:just_above_phi(phi), 1 << (8 - max), 256)
 
-  phi.is_below(Signed.whole(max))
+  phi.compare_fraction(max, 1) == :less
 }
 
-pub fn classify_phi(phi: Signed) -> GrainClass {
+pub fn classify_phi(phi: Number) -> GrainClass {
   claim is_in_class(:at_phi(phi), result.label) and result.label != "silt"
   claim every name: Text { result.is_named(name) == is_in_class(:at_phi(phi), name) }
   claim every class: GrainClass {
@@ -147,7 +149,7 @@ pub fn classify_phi(phi: Signed) -> GrainClass {
     else :clay
 }
 
-fn classify_just_above_phi(limit: Signed) -> GrainClass {
+fn classify_just_above_phi(limit: Number) -> GrainClass {
   claim every name: Text {
     result.is_named(name) == is_in_class(:just_above_phi(limit), name)
   }
@@ -197,7 +199,7 @@ pub fn classify_range(low: Number, high: Number) -> Span {
 }
 
 // In millimetres that's from `high` up to `low`, so it's the low phi that isn't included.
-pub fn classify_phi_range(low: Signed, high: Signed) -> Span {
+pub fn classify_phi_range(low: Number, high: Number) -> Span {
   claim every name: Text {
     result.is_named(name) == is_range_name(:at_phi(high), :just_above_phi(low), name)
   }
@@ -244,16 +246,16 @@ proof fn boundary_is_in_its_class(class: GrainClass) {
 }
 
 // The same two facts, for a range in phi.
-pub proof fn phi_range_is_covered(low: Signed, phi: Signed, high: Signed) {
-  require numbers.is_lower(low, phi), not numbers.is_lower(high, phi)
+pub proof fn phi_range_is_covered(low: Number, phi: Number, high: Number) {
+  require numbers.is_less(low, phi), not numbers.is_less(high, phi)
   claim Int(classify_phi_range(low, high).coarsest) <= Int(classify_phi(phi))
   claim Int(classify_phi(phi)) <= Int(classify_phi_range(low, high).finest)
 
   coarseness_is_kept_in_phi(low, phi, high)
 }
 
-proof fn coarseness_is_kept_in_phi(low: Signed, phi: Signed, high: Signed) {
-  require numbers.is_lower(low, phi), not numbers.is_lower(high, phi)
+proof fn coarseness_is_kept_in_phi(low: Number, phi: Number, high: Number) {
+  require numbers.is_less(low, phi), not numbers.is_less(high, phi)
   claim every class: GrainClass {
     if is_as_coarse(:at_phi(high), class) { is_as_coarse(:at_phi(phi), class) }
   }
@@ -263,27 +265,27 @@ proof fn coarseness_is_kept_in_phi(low: Signed, phi: Signed, high: Signed) {
   }
 }
 
-pub proof fn phi_range_is_filled(low: Signed, high: Signed) {
-  require numbers.is_lower(low, high)
+pub proof fn phi_range_is_filled(low: Number, high: Number) {
+  require numbers.is_less(low, high)
   claim classify_phi(high) == classify_phi_range(low, high).finest
   claim classify_phi(high) == classify_phi_range(low, high).coarsest
     or (classify_phi_range(low, high).coarsest.max_phi is some(phi)
-      and numbers.is_lower(low, Signed.whole(phi))
-      and numbers.is_lower(Signed.whole(phi), high)
-      and classify_phi(Signed.whole(phi)) == classify_phi_range(low, high).coarsest)
+      and numbers.is_less(low, Number.whole(phi))
+      and numbers.is_less(Number.whole(phi), high)
+      and classify_phi(Number.whole(phi)) == classify_phi_range(low, high).coarsest)
 
   coarseness_is_kept_in_phi(low, high, high)
   phi_boundary_is_in_its_class(classify_phi_range(low, high).coarsest)
 }
 
 proof fn phi_boundary_is_in_its_class(class: GrainClass) {
-  claim if class.max_phi is some(phi) { classify_phi(Signed.whole(phi)) == class }
+  claim if class.max_phi is some(phi) { classify_phi(Number.whole(phi)) == class }
 }
 
 // Converting a mark on the card, or a range between two marks, doesn't change its name.
 pub proof fn units_agree(low: Phi, high: Phi) {
-  claim classify_phi(Signed.whole(high)) == classify(boundary(high)) by { cases high }
-  claim classify_phi_range(Signed.whole(low), Signed.whole(high))
+  claim classify_phi(Number.whole(high)) == classify(boundary(high)) by { cases high }
+  claim classify_phi_range(Number.whole(low), Number.whole(high))
       == classify_range(boundary(high), boundary(low)) by {
     cases low
   }

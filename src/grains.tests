@@ -34,7 +34,7 @@ test "the scale is open at both ends" {
   expect class_of("0.000000000000000000000001") == "clay"
 }
 
-fn class_of_phi(phi: Str) -> Str? { classify_phi(try Signed.parse(phi)).label }
+fn class_of_phi(phi: Str) -> Str? { classify_phi(try Number.parse_signed(phi)).label }
 
 // Each of `boundaries` in phi, and a slightly higher phi, which a float would round down to it.
 const phi_boundaries: List<(Text, Text)> = [

@@ -20,15 +20,25 @@ test "orders hundredths as it does whole numbers" (a: u16, b: u16) {
     == expected
 }
 
-fn is_below(a: Str, b: Str) -> Bool? { (try Signed.parse(a)).is_below(try Signed.parse(b)) }
+fn is_below(a: Str, b: Str) -> Bool? {
+  (try Number.parse_signed(a)).compare(try Number.parse_signed(b)) == :less
+}
 
 test "a signed number may have one minus, directly before it" {
   expect is_below(each("-.5", "-0.50", "-12."), "0") == true
-  expect Signed.parse(each("", "-", "-.", "--1", "- 1", "+1", "1-", "\u{2212}1", "-1e3")) is none
+  expect Number.parse_signed(each("", "-", "-.", "--1", "- 1", "+1", "1-", "\u{2212}1", "-1e3"))
+    is none
 }
 
 test "minus zero is zero" { expect is_below(each("-0", "0"), each("-0.0", "0")) == false }
 
 test "orders signed hundredths as it does whole numbers" (a: i16, b: i16) {
   expect is_below((F64(a) / 100.0).to_fixed(2), (F64(b) / 100.0).to_fixed(3)) == (a < b)
+}
+
+fn hundredths(count: Int) -> Number { Number(Integer.from_int(count), places: 2) }
+
+test "adds and subtracts across signs and places as whole hundredths do" (a: i16, b: i16) {
+  expect hundredths(a).plus(Number.whole(b)).text() == (F64(a) / 100.0 + F64(b)).to_fixed(2)
+  expect Number.whole(b).minus(hundredths(a)).text() == (F64(b) - F64(a) / 100.0).to_fixed(2)
 }
