@@ -112,9 +112,9 @@ spec fn has_right_class_in_mm(description: Description) -> Bool {
     and if second is some(end) {
       Number.parse(end.trim()) is some(high)
         and numbers.is_less(low, high)
-        and grains.is_range_name(:at(low), :just_below(high), class)
+        and grains.is_range_name(:at(low, :mm), :just_finer(high, :mm), class)
     } else {
-      grains.is_in_class(:at(low), class)
+      grains.is_in_class(:at(low, :mm), class)
     }
 }
 
@@ -128,9 +128,9 @@ spec fn has_right_class_in_phi(description: Description) -> Bool {
   if second is some(end) {
     Number.parse_signed(end.trim()) is some(high)
       and numbers.is_less(low, high)
-      and grains.is_range_name(:at_phi(high), :just_above_phi(low), class)
+      and grains.is_range_name(:at(high, :phi), :just_finer(low, :phi), class)
   } else {
-    grains.is_in_class(:at_phi(low), class)
+    grains.is_in_class(:at(low, :phi), class)
   }
 }
 
@@ -297,10 +297,10 @@ fn classify_size(written: Str) -> Span fails Fault {
       fail field_error("size", written, "should go from small to large")
     }
 
-    return grains.classify_range(low, limit)
+    return grains.classify_range(low, limit, :mm)
   }
 
-  class = grains.classify(low)
+  class = grains.classify(:at(low, :mm))
   Span { finest: class, coarsest: class }
 }
 
@@ -320,10 +320,10 @@ fn classify_phi_size(written: Str) -> Span fails Fault {
       fail field_error("size", written, "should go from low phi to high")
     }
 
-    return grains.classify_phi_range(low, high)
+    return grains.classify_range(high, low, :phi)
   }
 
-  class = grains.classify_phi(low)
+  class = grains.classify(:at(low, :phi))
   Span { finest: class, coarsest: class }
 }
 

@@ -1,7 +1,9 @@
 // The Wentworth scale. A size's phi is -log2 of its millimetres, so a boundary at phi p is exactly
 // 2^-p mm, and no logarithm is ever taken.
+part proofs/grains
+
 import big { Integer }
-import ./numbers { Number }
+import ./numbers { Number, Order }
 
 type Phi = Int where -8 <= it <= 8
 
@@ -23,8 +25,10 @@ pub table GrainClass | label: Str         | max_phi: Phi? {
   clay               | "clay"             | none
 }
 
-// A size, or the sizes just below one, which are where a range stops. Those have a higher phi.
-pub spec type Place = at(Number) | just_below(Number) | at_phi(Number) | just_above_phi(Number)
+pub type Unit = mm | phi
+
+// A point on the scale: a size, or the sizes just finer than one, which are where a range stops.
+pub type Place = at(read Number, Unit) | just_finer(read Number, Unit)
 
 // The phi of a power of two from 1/256 mm to 256 mm, which is given in 256ths of a millimetre.
 spec fn phi_of(size: Int) -> Int {
@@ -53,10 +57,11 @@ spec fn phi_of(size: Int) -> Int {
 spec fn reaches(place: Place, numerator: Int, denominator: Int) -> Bool {
   limit = phi_of(256 * numerator / denominator)
   match place {
-    :at(size) => size.numerator.value() * denominator >= numerator * size.denominator.value()
-    :just_below(size) => size.numerator.value() * denominator > numerator * size.denominator.value()
-    :at_phi(phi) => phi.numerator.value() <= limit * phi.denominator.value()
-    :just_above_phi(phi) => phi.numerator.value() < limit * phi.denominator.value()
+    :at(size, :mm) => size.numerator.value() * denominator >= numerator * size.denominator.value()
+    :just_finer(size, :mm) =>
+      size.numerator.value() * denominator > numerator * size.denominator.value()
+    :at(phi, :phi) => phi.numerator.value() <= limit * phi.denominator.value()
+    :just_finer(phi, :phi) => phi.numerator.value() < limit * phi.denominator.value()
   }
 }
 
@@ -85,87 +90,32 @@ spec fn is_as_coarse(place: Place, class: GrainClass) -> Bool {
   reaches(place, 1 << (8 - phi), 256)
 }
 
-// The finest boundary is 0.00390625 mm, and each step down in phi doubles it.
-fn boundary(phi: Phi) -> Number { Number(Integer.from_int(390_625 << (8 - phi)), places: 8) }
-
-fn is_within_phi(size: Number, phi: Phi) -> Bool {
-  claim result == reaches(:at(size), 1 << (8 - phi), 256)
-
-  size.compare_fraction(1 << (8 - phi), 256) != :less
+// How `size` compares with the boundary at `phi`, where the coarser is the greater. A size in phi
+// is compared as it is, since in millimetres it's only exact when it's whole.
+fn compare_with_boundary(size: Number, unit: Unit, phi: Phi) -> Order {
+  match unit {
+    :mm => size.compare_fraction(1 << (8 - phi), 256)
+    :phi => size.compare_fraction(phi, 1).reversed()
+  }
 }
 
-fn is_beyond_phi(size: Number, phi: Phi) -> Bool {
-  claim result == reaches(:just_below(size), 1 << (8 - phi), 256)
+fn Place.reaches_boundary(self, phi: Phi) -> Bool {
+  claim result == reaches(self, 1 << (8 - phi), 256)
 
-  size.compare_fraction(1 << (8 - phi), 256) == :greater
+  match self {
+    :at(size, unit) => compare_with_boundary(size, unit, phi) != :less
+    :just_finer(size, unit) => compare_with_boundary(size, unit, phi) == :greater
+  }
 }
 
-pub fn classify(size: Number) -> GrainClass {
+pub fn classify(place: Place) -> GrainClass {
   // The label is what an error tells the geologist to write, so it has to be right and unambiguous.
-  claim is_in_class(:at(size), result.label) and result.label != "silt"
-  claim every name: Text { result.is_named(name) == is_in_class(:at(size), name) }
-  claim every class: GrainClass {
-    (Int(result) <= Int(class)) == is_as_coarse(:at(size), class)
-  }
+  claim is_in_class(place, result.label) and result.label != "silt"
+  claim every name: Text { result.is_named(name) == is_in_class(place, name) }
+  claim every class: GrainClass { (Int(result) <= Int(class)) == is_as_coarse(place, class) }
 
-  GrainClass.all.first_where(class => class.max_phi is some(phi) and is_within_phi(size, phi))
+  GrainClass.all.first_where(class => class.max_phi is some(phi) and place.reaches_boundary(phi))
     else :clay
-}
-
-fn classify_just_below(limit: Number) -> GrainClass {
-  claim every name: Text {
-    result.is_named(name) == is_in_class(:just_below(limit), name)
-  }
-
-  claim every class: GrainClass {
-    (Int(result) <= Int(class)) == is_as_coarse(:just_below(limit), class)
-  }
-
-  GrainClass.all.first_where(class => class.max_phi is some(phi) and is_beyond_phi(limit, phi))
-    else :clay
-}
-
-// Phi is compared as it is, since in millimetres it's only exact when it's whole.
-fn is_phi_at_most(phi: Number, max: Phi) -> Bool {
-  claim result == reaches(:at_phi(phi), 1 << (8 - max), 256)
-
-  phi.compare_fraction(max, 1) != :greater
-}
-
-fn is_phi_below(phi: Number, max: Phi) -> Bool {
-  claim result == reaches(:just_above_phi(phi), 1 << (8 - max), 256)
-
-  phi.compare_fraction(max, 1) == :less
-}
-
-pub fn classify_phi(phi: Number) -> GrainClass {
-  claim is_in_class(:at_phi(phi), result.label) and result.label != "silt"
-  claim every name: Text { result.is_named(name) == is_in_class(:at_phi(phi), name) }
-  claim every class: GrainClass {
-    (Int(result) <= Int(class)) == is_as_coarse(:at_phi(phi), class)
-  }
-
-  GrainClass.all.first_where(class => class.max_phi is some(max) and is_phi_at_most(phi, max))
-    else :clay
-}
-
-fn classify_just_above_phi(limit: Number) -> GrainClass {
-  claim every name: Text {
-    result.is_named(name) == is_in_class(:just_above_phi(limit), name)
-  }
-
-  claim every class: GrainClass {
-    (Int(result) <= Int(class)) == is_as_coarse(:just_above_phi(limit), class)
-  }
-
-  GrainClass.all.first_where(class => class.max_phi is some(max) and is_phi_below(limit, max))
-    else :clay
-}
-
-// A coarser grain is never put in a finer class.
-pub proof fn classes_follow_size(finer: Number, coarser: Number) {
-  require not numbers.is_less(coarser, finer)
-  claim Int(classify(coarser)) <= Int(classify(finer))
 }
 
 // Wentworth left silt undivided, so its four classes also answer to plain "silt".
@@ -189,106 +139,13 @@ pub spec fn is_range_name(start: Place, end: Place, name: [u8]) -> Bool {
       or (last.ends_with(" silt") and is_in_class(start, first + " silt")))
 }
 
-// As on a grain card, a range runs from `low` up to, but not including, `high`.
-pub fn classify_range(low: Number, high: Number) -> Span {
+// As on a grain card, a range runs from its fine end up to, but not including, its coarse end.
+pub fn classify_range(fine: Number, coarse: Number, unit: Unit) -> Span {
   claim every name: Text {
-    result.is_named(name) == is_range_name(:at(low), :just_below(high), name)
+    result.is_named(name) == is_range_name(:at(fine, unit), :just_finer(coarse, unit), name)
   }
 
-  Span { finest: classify(low), coarsest: classify_just_below(high) }
-}
-
-// In millimetres that's from `high` up to `low`, so it's the low phi that isn't included.
-pub fn classify_phi_range(low: Number, high: Number) -> Span {
-  claim every name: Text {
-    result.is_named(name) == is_range_name(:at_phi(high), :just_above_phi(low), name)
-  }
-
-  Span { finest: classify_phi(high), coarsest: classify_just_above_phi(low) }
-}
-
-// No grain of a range is outside its two classes.
-pub proof fn range_is_covered(low: Number, size: Number, high: Number) {
-  require not numbers.is_less(size, low), numbers.is_less(size, high)
-  claim Int(classify_range(low, high).coarsest) <= Int(classify(size))
-  claim Int(classify(size)) <= Int(classify_range(low, high).finest)
-
-  coarseness_is_kept(low, size, high)
-}
-
-proof fn coarseness_is_kept(low: Number, size: Number, high: Number) {
-  require not numbers.is_less(size, low), numbers.is_less(size, high)
-  claim every class: GrainClass {
-    if is_as_coarse(:at(low), class) { is_as_coarse(:at(size), class) }
-  }
-
-  claim every class: GrainClass {
-    if is_as_coarse(:at(size), class) { is_as_coarse(:just_below(high), class) }
-  }
-}
-
-// And it has a grain of each: its first size, and the smallest of the coarser class.
-pub proof fn range_is_filled(low: Number, high: Number) {
-  require numbers.is_less(low, high)
-  claim classify(low) == classify_range(low, high).finest
-  claim classify(low) == classify_range(low, high).coarsest
-    or (classify_range(low, high).coarsest.max_phi is some(phi)
-      and numbers.is_less(low, boundary(phi))
-      and numbers.is_less(boundary(phi), high)
-      and classify(boundary(phi)) == classify_range(low, high).coarsest)
-
-  coarseness_is_kept(low, low, high)
-  boundary_is_in_its_class(classify_range(low, high).coarsest)
-}
-
-proof fn boundary_is_in_its_class(class: GrainClass) {
-  claim if class.max_phi is some(phi) { classify(boundary(phi)) == class } by { cases class }
-}
-
-// The same two facts, for a range in phi.
-pub proof fn phi_range_is_covered(low: Number, phi: Number, high: Number) {
-  require numbers.is_less(low, phi), not numbers.is_less(high, phi)
-  claim Int(classify_phi_range(low, high).coarsest) <= Int(classify_phi(phi))
-  claim Int(classify_phi(phi)) <= Int(classify_phi_range(low, high).finest)
-
-  coarseness_is_kept_in_phi(low, phi, high)
-}
-
-proof fn coarseness_is_kept_in_phi(low: Number, phi: Number, high: Number) {
-  require numbers.is_less(low, phi), not numbers.is_less(high, phi)
-  claim every class: GrainClass {
-    if is_as_coarse(:at_phi(high), class) { is_as_coarse(:at_phi(phi), class) }
-  }
-
-  claim every class: GrainClass {
-    if is_as_coarse(:at_phi(phi), class) { is_as_coarse(:just_above_phi(low), class) }
-  }
-}
-
-pub proof fn phi_range_is_filled(low: Number, high: Number) {
-  require numbers.is_less(low, high)
-  claim classify_phi(high) == classify_phi_range(low, high).finest
-  claim classify_phi(high) == classify_phi_range(low, high).coarsest
-    or (classify_phi_range(low, high).coarsest.max_phi is some(phi)
-      and numbers.is_less(low, Number.whole(phi))
-      and numbers.is_less(Number.whole(phi), high)
-      and classify_phi(Number.whole(phi)) == classify_phi_range(low, high).coarsest)
-
-  coarseness_is_kept_in_phi(low, high, high)
-  phi_boundary_is_in_its_class(classify_phi_range(low, high).coarsest)
-}
-
-proof fn phi_boundary_is_in_its_class(class: GrainClass) {
-  claim if class.max_phi is some(phi) { classify_phi(Number.whole(phi)) == class }
-}
-
-// Converting a mark on the card, or a range between two marks, doesn't change its name.
-pub proof fn units_agree(low: Phi, high: Phi) {
-  claim classify_phi(Number.whole(high)) == classify(boundary(high)) by { cases high }
-  claim classify_phi_range(Number.whole(low), Number.whole(high))
-      == classify_range(boundary(high), boundary(low)) by {
-    cases low
-  }
+  Span { finest: classify(:at(fine, unit)), coarsest: classify(:just_finer(coarse, unit)) }
 }
 
 pub fn Span.label(self) -> Text {

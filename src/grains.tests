@@ -1,4 +1,4 @@
-fn class_of(size: Str) -> Str? { classify(try Number.parse(size)).label }
+fn class_of(size: Str) -> Str? { classify(:at(try Number.parse(size), :mm)).label }
 
 // Each boundary in mm, a size that a float would round up to it, and the classes on its two sides.
 const boundaries: List<(Text, Text, Text, Text)> = [
@@ -34,7 +34,7 @@ test "the scale is open at both ends" {
   expect class_of("0.000000000000000000000001") == "clay"
 }
 
-fn class_of_phi(phi: Str) -> Str? { classify_phi(try Number.parse_signed(phi)).label }
+fn class_of_phi(phi: Str) -> Str? { classify(:at(try Number.parse_signed(phi), :phi)).label }
 
 // Each of `boundaries` in phi, and a slightly higher phi, which a float would round down to it.
 const phi_boundaries: List<(Text, Text)> = [
@@ -74,7 +74,7 @@ test "only silt has a second name" {
 }
 
 fn range_of(low: Str, high: Str) -> Span? {
-  classify_range(try Number.parse(low), try Number.parse(high))
+  classify_range(try Number.parse(low), try Number.parse(high), :mm)
 }
 
 test "a range has the boundary that it starts on, but not the one that it ends on" {

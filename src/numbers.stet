@@ -12,6 +12,12 @@ pub type Number {
 
 pub type Order = less | equal | greater
 
+pub table Order.reversed(self) -> Order {
+  :less    => :greater
+  :equal   => :equal
+  :greater => :less
+}
+
 pub spec fn is_less(a: Number, b: Number) -> Bool {
   a.numerator.value() * b.denominator.value() < b.numerator.value() * a.denominator.value()
 }
