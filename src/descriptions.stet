@@ -1,11 +1,13 @@
 // One line of a hole's log, and the rules that it has to meet by itself.
+part proofs/descriptions
+
 import unicode
 import ./colors
 import ./faults { Fault }
-import ./grains { Span }
 import ./markers
 import ./names { RockList }
 import ./numbers { Number }
+import ./sizes
 
 pub const columns = "top | base | rock | color | size in mm | grain class"
 
@@ -100,58 +102,8 @@ pub spec fn has_right_colors(description: Description) -> Bool {
   every color in description.color.parts(',') { colors.is_on_chart(color.trim()) }
 }
 
-pub spec fn has_right_class(description: Description) -> Bool {
-  has_right_class_in_mm(description) or has_right_class_in_phi(description)
-}
-
-spec fn has_right_class_in_mm(description: Description) -> Bool {
-  (first, second) = description.size.cut('-')
-  low = Number.parse(first.trim()) else return false
-  class = names.key(description.class)
-  low.numerator.value() > 0
-    and if second is some(end) {
-      Number.parse(end.trim()) is some(high)
-        and numbers.is_less(low, high)
-        and grains.is_range_name(:at(low, :mm), :just_finer(high, :mm), class)
-    } else {
-      grains.is_in_class(:at(low, :mm), class)
-    }
-}
-
-spec fn has_right_class_in_phi(description: Description) -> Bool {
-  opaque
-
-  ends = description.size.lower_ascii().strip_suffix("phi") else return false
-  (first, second) = ends.cut_text(" to ")
-  low = Number.parse_signed(first.trim()) else return false
-  class = names.key(description.class)
-  if second is some(end) {
-    Number.parse_signed(end.trim()) is some(high)
-      and numbers.is_less(low, high)
-      and grains.is_range_name(:at(high, :phi), :just_finer(low, :phi), class)
-  } else {
-    grains.is_in_class(:at(low, :phi), class)
-  }
-}
-
-// No size could be read in both units.
-proof fn units_are_apart(description: Description) {
-  claim if has_right_class_in_mm(description) { not ends_with_phi(description.size) }
-  claim if has_right_class_in_phi(description) { ends_with_phi(description.size) }
-}
-
-proof fn size_in_phi_has_a_digit(description: Description) {
-  require has_right_class_in_phi(description)
-  claim any byte in description.size { '0' <= byte <= '9' }
-
-  lowered = description.size.lower_ascii()
-  ends = lowered.trim_suffix("phi")
-  first = ends.cut_text(" to ").0
-  prove any byte in first { '0' <= byte <= '9' }
-}
-
 pub spec fn has_right_grains(description: Description, rocks: RockList) -> Bool {
-  has_right_class(description)
+  sizes.is_right_class(description.size, description.class)
     or (description.size == "-"
       and description.class == "-"
       and rocks.is_size_optional(description.rock))
@@ -170,21 +122,6 @@ pub spec fn is_valid(description: Description, rocks: RockList) -> Bool {
     }
 }
 
-// Only lost core passes without a color, and only that or a rock whose size is optional passes
-// without a size.
-pub proof fn nothing_is_left_out(description: Description, rocks: RockList) {
-  require description.errors(rocks).is_empty(), names.key(description.rock) != "lost core"
-  claim any byte in description.color { '1' <= byte <= '9' }
-  claim rocks.is_size_optional(description.rock)
-    or any byte in description.size { '0' <= byte <= '9' }
-
-  if has_right_class_in_phi(description) { size_in_phi_has_a_digit(description) }
-  first = description.color.parts(',')[0]
-  prove colors.is_on_chart(first.trim())
-  colors.has_value(first.trim())
-  prove any byte in first { '1' <= byte <= '9' }
-}
-
 // Says all that's wrong with the description, in the order of its fields.
 pub fn Description.errors(self, rocks: RockList) -> List<Fault> {
   claim result.is_empty() == is_valid(self, rocks)
@@ -201,24 +138,20 @@ pub fn Description.errors(self, rocks: RockList) -> List<Fault> {
 
   is_listed = rocks.has(@rock)
   if not is_listed {
-    errors.push(field_error("rock", @rock, "isn't on the project's list"))
+    errors.push(Fault.in_field("rock", @rock, "isn't on the project's list"))
   }
 
   if @color_error() is some(error) { errors.push(error) }
   if @has_grains() {
-    if @grain_error() is some(error) { errors.push(error) }
+    if sizes.class_error(@size, @class) is some(error) { errors.push(error) }
   } else if is_listed and not rocks.is_size_optional(@rock) {
-    errors.push(field_error("rock", @rock, "needs a size and a class"))
+    errors.push(Fault.in_field("rock", @rock, "needs a size and a class"))
   }
 
   errors
 }
 
 fn Description.has_grains(self) -> Bool { @size != "-" or @class != "-" }
-
-fn field_error(field: Str, written: Str, reason: Str) -> Fault {
-  Fault { message: "{field} \"{written}\" {reason}", marker: "the {field} {reason}" }
-}
 
 fn Description.depth_errors(self) -> List<Fault> {
   claim result.is_empty() == goes_down(self)
@@ -227,11 +160,11 @@ fn Description.depth_errors(self) -> List<Fault> {
   base = Number.parse(@base)
   var errors = List<Fault>()
   if top is none {
-    errors.push(field_error("top", @top, "should be a depth such as 12.5"))
+    errors.push(Fault.in_field("top", @top, "should be a depth such as 12.5"))
   }
 
   if base is none {
-    errors.push(field_error("base", @base, "should be a depth such as 12.5"))
+    errors.push(Fault.in_field("base", @base, "should be a depth such as 12.5"))
   }
 
   if top is some(upper) and base is some(lower) and upper.compare(lower) != :less {
@@ -250,84 +183,8 @@ fn Description.color_error(self) -> Fault? {
 
   for written in @color.split(',').list() {
     color = written.trim()
-    _ = colors.parse(color) catch e { return field_error("color", color, e.reason) }
+    _ = colors.parse(color) catch e { return Fault.in_field("color", color, e.reason) }
   }
 
   none
-}
-
-fn Description.grain_error(self) -> Fault? {
-  claim (result is none) == has_right_class(self)
-  claim if not ends_with_phi(@size) { (result is none) == has_right_class_in_mm(self) }
-
-  proof units_are_apart(self)
-  is_in_phi = ends_with_phi(@size)
-  classes = (if is_in_phi { classify_phi_size(@size) } else { classify_size(@size) }) catch fault {
-    return fault
-  }
-
-  if classes.is_named(names.key(@class)) { return none }
-  unit = if is_in_phi { "" } else { " mm" }
-  Fault {
-    message: "{@size}{unit} is {classes.label()}, not \"{@class}\"",
-    marker: "this size is {classes.label()}",
-  }
-}
-
-fn ends_with_phi(size: Str) -> Bool {
-  claim result == size.lower_ascii().ends_with("phi")
-
-  size.bytes.last_items(3).equals_no_case_ascii("phi")
-}
-
-// Reads one size, or a range such as 0.15-0.4.
-fn classify_size(written: Str) -> Span fails Fault {
-  (first, second) = written.cut('-')
-  low = parse_end(first, written)
-  high: Number? = if second is some(end) { parse_end(end, written) } else { none }
-  if low.is_zero() or high?.is_zero() == true {
-    fail Fault {
-      message: "size {written} should be above zero",
-      marker: "the size should be above zero",
-    }
-  }
-
-  if high is some(limit) {
-    if low.compare(limit) != :less {
-      fail field_error("size", written, "should go from small to large")
-    }
-
-    return grains.classify_range(low, limit, :mm)
-  }
-
-  class = grains.classify(:at(low, :mm))
-  Span { finest: class, coarsest: class }
-}
-
-fn parse_end(end: Str, whole_size: Str) -> Number fails Fault {
-  Number.parse(end.trim())
-    else fail field_error("size", whole_size, "should be a number such as 0.25")
-}
-
-// Reads one size such as 2.5 phi, or a range such as 1.5 to 2.5 phi.
-fn classify_phi_size(written: Str) -> Span fails Fault {
-  lowered = written.lower_ascii()
-  (first, second) = lowered.trim_suffix("phi").cut_text(" to ")
-  low = parse_phi_end(first, written)
-  if second is some(end) {
-    high = parse_phi_end(end, written)
-    if low.compare(high) != :less {
-      fail field_error("size", written, "should go from low phi to high")
-    }
-
-    return grains.classify_range(high, low, :phi)
-  }
-
-  class = grains.classify(:at(low, :phi))
-  Span { finest: class, coarsest: class }
-}
-
-fn parse_phi_end(end: Str, whole_size: Str) -> Number fails Fault {
-  Number.parse_signed(end.trim())
-    else fail field_error("size", whole_size, "should be written like 2.5 phi or 1.5 to 2.5 phi")
 }

@@ -7,6 +7,10 @@ pub data Fault { message: Text, marker: Text }
 // Each faulty line's fault, in order, by its line number from 1.
 pub type Faults = Map<Int, Fault>
 
+pub fn Fault.in_field(field: Str, written: Str, reason: Str) -> Fault {
+  Fault { message: "{field} \"{written}\" {reason}", marker: "the {field} {reason}" }
+}
+
 pub fn Fault.join(parts: [Fault]) -> Fault {
   Fault {
     message: parts.map(part => part.message).join("; "),
