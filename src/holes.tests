@@ -30,7 +30,7 @@ test "however the files are linked, keeping a draft changes no hole" {
   var is_kept = true
   {
     var opened = Hole.open("dh1")
-    opened.keep_draft("error")
+    opened.write_draft("error")
   } catch _ {
     is_kept = false
   }
@@ -53,7 +53,7 @@ test "a new draft has its hole's permissions less the umask, and the hole's grou
   make("dh1", :link_to_other, "")
 
   var hole = Hole.open(if each(true, false) { "dh1" } else { "dh2" })
-  hole.keep_draft("error")
+  hole.write_draft("error")
   expect metadata_of(hole.draft_path).mode == mode & ~umask
   expect metadata_of(hole.draft_path).group == 7
 }
@@ -62,11 +62,11 @@ test "a new hole's draft has the permissions of any new file, and an older draft
   umask = each(0o002, 0o077)
   Fs.default_umask = umask
   var hole = Hole.open("dh1")
-  hole.keep_draft("error")
+  hole.write_draft("error")
   expect metadata_of("dh1.draft").mode == 0o666 & ~umask
 
   file_details.chmod("dh1.draft", 0o640)
-  hole.keep_draft("another error")
+  hole.write_draft("another error")
   expect metadata_of("dh1.draft").mode == 0o640
 }
 
@@ -77,7 +77,7 @@ test "a draft is private if its hole was removed, or is in a group that its auth
   var hole = Hole.open("dh1")
   if each(true, false) { io.remove("dh1") }
   (Fs.user, Fs.group) = (1000, 1000)
-  hole.keep_draft("error")
+  hole.write_draft("error")
   expect metadata_of("dh1.draft").mode == 0o600
 }
 

@@ -63,7 +63,7 @@ claim before markers.mark(text, _) {
   if user.any_editor called {
     is_latest_edit(text)
   } else {
-    last Hole.kept_draft(hole) returned draft
+    last Hole.draft_to_resume(hole) returned draft
       and is_named_hole(hole)
       and text == (draft else hole.original)
   }
@@ -71,7 +71,7 @@ claim before markers.mark(text, _) {
 
 // It's marked with its own faults, unless it's the hole's file.
 claim before markers.mark(text, faults) {
-  if user.any_editor called or Hole.kept_draft returned some(_) {
+  if user.any_editor called or Hole.draft_to_resume returned some(_) {
     is_checked(text) and last logs.check returned found and identical(found, faults)
   } else {
     faults.is_empty()
@@ -80,10 +80,10 @@ claim before markers.mark(text, faults) {
 
 // The edit is kept as a draft before the geologist can quit, and before a save can fail.
 spec fn is_edit_kept() -> Bool {
-  last Hole.keep_draft(_, text) returned _ and is_latest_edit(text)
+  last Hole.write_draft(_, text) returned _ and is_latest_edit(text)
 }
 
-claim before Hole.keep_draft(hole, text) { is_named_hole(hole) and is_latest_edit(text) }
+claim before Hole.write_draft(hole, text) { is_named_hole(hole) and is_latest_edit(text) }
 claim before Hole.check_draft(hole, text) { is_named_hole(hole) and is_latest_edit(text) }
 claim before io.write_stdout(text) { is_latest_edit(text) }
 claim before questions.wants_to_reopen() { is_edit_kept() }
@@ -92,7 +92,7 @@ claim before Hole.save(_, _) { is_edit_kept() }
 // The draft is only removed once its text has been saved, or if it's what the hole began with.
 claim before Hole.remove_draft(hole) {
   is_named_hole(hole)
-    and last Hole.keep_draft(_, text) returned _
+    and last Hole.write_draft(_, text) returned _
     and is_latest_edit(text)
     and (text == hole.original or Hole.save(_, text) returned _)
 }
@@ -111,15 +111,15 @@ claim before Hole.save(hole, text) {
   if text.is_blank() { hole.is_new() or hole.original.is_blank() }
 }
 
-claim before Hole.keep_draft(_, text) {
+claim before Hole.write_draft(_, text) {
   if text.is_blank() { is_draft_blank() }
 }
 
 spec fn is_draft_blank() -> Bool {
-  if Hole.keep_draft called {
-    last Hole.keep_draft(_, earlier) returned _ and earlier.is_blank()
+  if Hole.write_draft called {
+    last Hole.write_draft(_, earlier) returned _ and earlier.is_blank()
   } else {
-    last Hole.kept_draft returned draft and (draft else "").is_blank()
+    last Hole.draft_to_resume returned draft and (draft else "").is_blank()
   }
 }
 
@@ -132,7 +132,7 @@ claim never uses files except [
   user.any_editor,
   Hole.save,
   Hole.make_draft_writable,
-  Hole.keep_draft,
+  Hole.write_draft,
   Hole.remove_draft,
   CopyFolder.make,
   CopyFolder.remove_copy,
@@ -175,7 +175,7 @@ spec fn is_edit_confirmed() -> Bool { Hole.check_draft returned _ or io.write_st
 
 fn run(path: Path, folder: Path, rocks_path: Path) -> u8 {
   // Nothing that can fail comes between an edit and the attempt to keep it, unless it cancels.
-  claim after user.any_editor returned :saved(_) { keep_draft called or cancels returned true }
+  claim after user.any_editor returned :saved(_) { keep_edit called or cancels returned true }
 
   // However the editor ends, what's left in its folder is named.
   claim after user.any_editor returned _ { CopyFolder.leave called }
@@ -223,7 +223,7 @@ fn run(path: Path, folder: Path, rocks_path: Path) -> u8 {
   rocks = read_rocks(rocks_path)
   var hole = Hole.open(path)
   var text = hole.original, faults: Faults = Map()
-  if kept_draft(hole) is some(draft) {
+  if resumed_text(hole) is some(draft) {
     io.print_error("Resuming the draft in {hole.draft_path.display()}.")
     text = draft
     faults = logs.check(logs.read_lines(text), rocks)
@@ -257,7 +257,7 @@ fn run(path: Path, folder: Path, rocks_path: Path) -> u8 {
 
     // This comes first, so that the work survives whatever ends the program from here on.
     text = edited
-    keep_draft(edit hole, text, copy_folder)
+    keep_edit(edit hole, text, copy_folder)
 
     // The list is read again, since the cure for an unknown rock may be to add it there.
     lines = logs.read_lines(text)
@@ -283,8 +283,8 @@ fn cancels(hole: Hole, opened: Str, edited: Str) -> Bool {
   edited.is_blank() and (has_text or not opened.is_blank())
 }
 
-fn kept_draft(hole: Hole) -> Text? {
-  hole.kept_draft() catch e {
+fn resumed_text(hole: Hole) -> Text? {
+  hole.draft_to_resume() catch e {
     name = hole.path.display()
     draft = hole.draft_path.display()
     problem = match e {
@@ -300,10 +300,10 @@ fn kept_draft(hole: Hole) -> Text? {
 
 // If the draft can't be written, it prints the text instead, and leaves the editor's copy as an
 // unfinished edit.
-fn keep_draft(edit hole: Hole, text: Str, copy_folder: CopyFolder) {
-  claim Hole.keep_draft(_, text) returned _ or io.write_stdout(text) called
+fn keep_edit(edit hole: Hole, text: Str, copy_folder: CopyFolder) {
+  claim Hole.write_draft(_, text) returned _ or io.write_stdout(text) called
 
-  hole.keep_draft(text) catch e {
+  hole.write_draft(text) catch e {
     copy_folder.leave()
     io.write_stdout(text)
     if text == hole.original and (hole.has_changed() catch _ { false }) {
