@@ -2,13 +2,11 @@
 // dh1.txt.unfinished-5f0c2a91, so that what was saved in it outlives a run that's killed.
 import codec
 import file_details
-import file_trees
 import io
 import sha256
-import system
 import user
+import ./editor
 
-const extension = ".txt"
 const folder_mode = 0o755        // A colleague's run has to list it. The copy itself is private.
 const max_hole_name_bytes = 235  // A name has at most 255 bytes, and the folder's adds 20.
 
@@ -95,15 +93,8 @@ fn work_in(folder: Path) -> List<io.WalkEntry> {
 }
 
 // Nobody can tell every backup from real work, so any file may be the only one with the work.
-fn is_work(entry: io.WalkEntry) -> Bool { entry.stat.kind != :folder and not is_helper(entry) }
-
-// `user.any_editor` reserves the copy's name with an empty file, such as tmp-81-5-207-44. If it's
-// killed as it writes the copy, it also leaves a part of that under a hidden name.
-fn is_helper(entry: io.WalkEntry) -> Bool {
-  if entry.name.starts_with(".tmp-") { return file_trees.is_unfinished(entry.name) }
-
-  numbers = (entry.name.strip_prefix("tmp-") else return false).split('-').list()
-  entry.stat.size == 0 and numbers.size == 4 and numbers.all(part => part.to_u64() is not none)
+fn is_work(entry: io.WalkEntry) -> Bool {
+  entry.stat.kind != :folder and not editor.is_helper(entry)
 }
 
 // A folder that can't be listed is no reason to keep the geologist from working.
@@ -113,50 +104,17 @@ fn warn_of_unlisted(failure: io.Error) {
   }
 }
 
-// `user.any_editor` removes its file as soon as it has read it, and a kill before the draft was
-// written would then lose the edit. Under this provider, the file stays.
-type CopyKeeper { copy_name: Text? = none }
-
-CopyKeeper is Fs {
-  fn remove(self, _at: system.At) -> Fs.remove { :done }
-  forward begin, read, write, list, list_with_stat, stat_path, prefetch, mkdir, mkdir_above, rename
-}
-
-// Nor does `user.any_editor` say what it calls the file, so that's noted as it's saved.
-CopyKeeper is Disk {
-  fn draft(
-    edit self,
-    folder: system.OpenFile,
-    name: [u8],
-    overwrite: system.Overwrite,
-    mode: Int?,
-  ) -> Disk.draft {
-    @copy_name = name.utf8_lossy()
-    Disk.draft(folder, name, overwrite, mode)
-  }
-
-  forward open, open_like, open_to_change, open_above, save_target, draft_in_turn, draft_like
-  forward create_to_replace, publish, copy_range, read_at, read_at_yielding, write_at, sync
-  forward sync_yielding, resize, reserve, truncate_and_reopen, size, stat_file, lock, is_locked
-  forward sync_parent, unlink, keep_open, free_space, close, real_path
-}
-
 // Unless this fails, call `remove_copy`, `remove_copy_if_alone` or `leave` afterward.
 pub fn CopyFolder.open_editor(edit self, text: Str) -> user.EditResult {
   claim before user.any_editor(shown, _, _) { shown == text }
 
-  // An absolute path is better, since the editor's command may change its working folder.
-  absolute = io.real_path(@path)
-  is_utf8 = system.encode_file_name(absolute)?.utf8() is not none
-  folder: Path = if is_utf8 { system.any_path(absolute) } else { @path }
-  var keeper = CopyKeeper {}
-  outcome = with Fs, Disk = edit keeper { user.any_editor(text, folder, extension) } catch e {
+  session = editor.open(text, @path) catch e {
     @leave()
     fail e
   }
 
-  @copy_name = keeper.copy_name
-  outcome
+  @copy_name = session.copy_name
+  session.outcome
 }
 
 // For an editor that ended well. Its backups go too.
