@@ -14,8 +14,13 @@ pub type CopyFolder {
   path: Path,
   hole: Path,
   lock: io.Lock?,  // keeps other runs from taking the folder for a leftover while it has no copy
-  copy_name: Text? = none,  // known once the editor has closed
 }
+
+// How an edit ended.
+pub type Ending =
+  | put_away          // the editor ended well, and its text has been kept elsewhere or canceled
+  | failed_unchanged  // the editor failed without changing the copy
+  | at_risk           // anything else, after which the copy may be the only one
 
 // `parent` is the folder that `hole` is in.
 pub fn CopyFolder.make(parent: Path, hole: Path) -> CopyFolder {
@@ -32,19 +37,66 @@ pub fn CopyFolder.make(parent: Path, hole: Path) -> CopyFolder {
   }
 }
 
-// The editor can only be given a path that's UTF-8, so a hash stands for a name that won't do.
-fn folder_prefix(hole: Path) -> Text {
-  name = hole.name() else fail io.error(hole, :is_folder)
-  if name.bytes.size > max_hole_name_bytes or name.bytes.utf8() is none {
-    "{codec.hex(sha256.sha256(name.bytes)[..8])}.unfinished"
-  } else {
-    "{name.text()}.unfinished"
+// Opens a copy of `text` in the editor, and passes what's saved to `put_away`, which has to fail
+// unless that's no longer needed here. However it ends, the folder is then closed.
+pub fn CopyFolder.edit_copy<T: Owned, E>(self, text: Str, put_away: fn(Str) -> T fails E) -> T
+    fails E | editor.Failure | io.Error {
+  claim before user.any_editor(shown, _, _) { shown == text }
+
+  session = editor.open(text, @path) catch e {
+    @close(:at_risk, copy_name: none)
+    fail e
   }
+
+  edited = match session.outcome {
+    :saved(saved) => saved
+    :no_editor => {
+      @close(:failed_unchanged, session.copy_name)
+      fail editor.Failure.no_editor
+    }
+    :failed(status) => {
+      @close(:failed_unchanged, session.copy_name)
+      fail editor.Failure.unsaved(status)
+    }
+    :draft_left(file, status) => {
+      @close(:at_risk, session.copy_name)
+      fail editor.Failure.saved_in(file, status)
+    }
+  }
+
+  answer = put_away(edited) catch e {
+    @close(:at_risk, session.copy_name)
+    fail e
+  }
+
+  @close(:put_away, session.copy_name)
+  answer
 }
 
-// Names the files that other runs on `hole` have open or have left. On the way, it removes the
-// folders whose files the geologist has deleted.
-pub fn survey(parent: Path, hole: Path) {
+// This is README.md's rule for the copy's folder. It deletes what it may and names what stays, and
+// the folder goes if that's nothing.
+fn CopyFolder.close(self, ending: Ending, copy_name: Text?) {
+  claim if ending == :at_risk { remove_file never called }
+  claim never uses files except [files.read, remove_file, remove_if_unused]
+
+  match ending {
+    :put_away => for file in work_in(@path) {
+      if file.name == copy_name or file.name.ends_with("~") { remove_file(file) }
+    }
+    // Any file beside the copy may be for recovery, and need it.
+    :failed_unchanged => if work_in(@path) is [file] and file.name == copy_name {
+      remove_file(file)
+    }
+    :at_risk => {}
+  }
+
+  name_work(@path, @hole)
+  remove_if_unused(@path)
+}
+
+// Names the files that other runs on `hole` have open or have left, and removes the folders whose
+// files the geologist has deleted.
+pub fn name_and_tidy_leftovers(parent: Path, hole: Path) {
   prefix = folder_prefix(hole)
   names = io.list_names(parent) catch e { return warn_of_unlisted(e) }
   for name in names {
@@ -58,9 +110,25 @@ pub fn survey(parent: Path, hole: Path) {
   }
 }
 
+// The editor can only be given a path that's UTF-8, so a hash stands for a name that won't do.
+fn folder_prefix(hole: Path) -> Text {
+  name = hole.name() else fail io.error(hole, :is_folder)
+  if name.bytes.size > max_hole_name_bytes or name.bytes.utf8() is none {
+    "{codec.hex(sha256.sha256(name.bytes)[..8])}.unfinished"
+  } else {
+    "{name.text()}.unfinished"
+  }
+}
+
 fn name_work(folder: Path, hole: Path) {
   for file in work_in(folder) {
     io.print_error("An unfinished edit of {hole.display()} is in {file.path.display()}.")
+  }
+}
+
+fn remove_file(file: io.WalkEntry) {
+  io.remove(file.path, durable: false) catch e {
+    io.print_error("The editor's copy wasn't removed: {e.unquoted()}")
   }
 }
 
@@ -102,44 +170,4 @@ fn warn_of_unlisted(failure: io.Error) {
   if failure.reason is not :missing | :not_folder {
     io.print_error("Can't look for unfinished edits: {failure.unquoted()}")
   }
-}
-
-// Unless this fails, call `remove_copy`, `remove_copy_if_alone` or `leave` afterward.
-pub fn CopyFolder.open_editor(edit self, text: Str) -> user.EditResult {
-  claim before user.any_editor(shown, _, _) { shown == text }
-
-  session = editor.open(text, @path) catch e {
-    @leave()
-    fail e
-  }
-
-  @copy_name = session.copy_name
-  session.outcome
-}
-
-// For an editor that ended well. Its backups go too.
-pub fn CopyFolder.remove_copy(self) {
-  for file in work_in(@path) {
-    if file.name == @copy_name or file.name.ends_with("~") { remove_file(file) }
-  }
-
-  @leave()
-}
-
-// For an editor that failed and left the copy unchanged. A recovery file beside it may need it.
-pub fn CopyFolder.remove_copy_if_alone(self) {
-  if work_in(@path) is [file] and file.name == @copy_name { remove_file(file) }
-  @leave()
-}
-
-fn remove_file(file: io.WalkEntry) {
-  io.remove(file.path, durable: false) catch e {
-    io.print_error("The editor's copy wasn't removed: {e.unquoted()}")
-  }
-}
-
-// Names the files that are still in the folder, or removes it if there are none.
-pub fn CopyFolder.leave(self) {
-  name_work(@path, @hole)
-  remove_if_unused(@path)
 }

@@ -1,4 +1,5 @@
 // Runs the geologist's editor through `user.any_editor`, and works around that function's ways.
+import exec
 import file_trees
 import io
 import system
@@ -8,6 +9,25 @@ const extension = ".txt"
 
 // How the editor ended, and what the copy that it worked on is called.
 pub data Session { outcome: user.EditResult, copy_name: Text? }
+
+// The ways in which it may not end well.
+pub type Failure = no_editor | unsaved(exec.ExitStatus) | saved_in(Path, exec.ExitStatus)
+
+pub fn Failure.message(self) -> Text {
+  match self {
+    :no_editor => "set VISUAL or EDITOR to your editor, as in EDITOR=nano"
+    :unsaved(status) => how_it_ended(status)
+    :saved_in(file, status) => "{how_it_ended(status)}. What it saved is in {file.display()}"
+  }
+}
+
+fn how_it_ended(status: exec.ExitStatus) -> Text {
+  if status is :exited(code) {
+    "the editor exited with {code}"
+  } else {
+    "the editor failed: {status}"
+  }
+}
 
 // Opens `text` as a new file in `folder`, and leaves that file there.
 pub fn open(text: Str, folder: Path) -> Session {

@@ -1,10 +1,10 @@
 // lithcheck HOLE [--rocks FILE]
 import cli
-import exec
 import io
 import system
 import user
 import ./copies { CopyFolder }
+import ./editor
 import ./faults { Faults }
 import ./holes { Hole }
 import ./logs
@@ -98,12 +98,13 @@ claim before Hole.remove_draft(hole) {
 }
 
 // The editor's copy is only removed once its text has been kept, or if it has nothing to keep.
-claim before CopyFolder.remove_copy(_) {
-  is_edit_kept() or (last cancels(_, _, text) returned true and is_latest_edit(text))
-}
-
-claim before CopyFolder.remove_copy_if_alone(_) {
-  last user.any_editor returned outcome and outcome is :no_editor | :failed(_)
+claim before CopyFolder.close(_, ending, _) {
+  match ending {
+    :put_away => is_edit_kept() or (last cancels(_, _, text) returned true and is_latest_edit(text))
+    :failed_unchanged =>
+      last user.any_editor returned outcome and outcome is :no_editor | :failed(_)
+    :at_risk => true
+  }
 }
 
 // A blank edit never replaces a hole or a draft that has text.
@@ -135,8 +136,7 @@ claim never uses files except [
   Hole.write_draft,
   Hole.remove_draft,
   CopyFolder.make,
-  CopyFolder.remove_copy,
-  CopyFolder.remove_copy_if_alone,
+  CopyFolder.close,
   copies.remove_if_unused,
   io.lock,
 ]
@@ -156,6 +156,9 @@ const printed_instead = "can't keep the draft, so your text was printed instead"
 // A reason to stop, other than errors in the log.
 type Stop { message: Text }
 
+// An edit whose draft couldn't be written.
+type UnkeptEdit { text: Text, reason: Text }
+
 fn main() -> u8 {
   options = cli.read<Options>("lithcheck") catch e { return cli.report(e) }
   rocks_path: Path = if options.rocks is some(file) { file.path() } else { default_rocks }
@@ -163,6 +166,7 @@ fn main() -> u8 {
   run(options.hole.path(), folder, rocks_path) catch e {
     message = match e {
       Stop(stop) => stop.message
+      editor.Failure(failure) => failure.message()
       holes.LinkedDraft(_) => linked_draft
       io.Error(failure) => failure.unquoted()
     }
@@ -175,10 +179,14 @@ spec fn is_edit_confirmed() -> Bool { Hole.check_draft returned _ or io.write_st
 
 fn run(path: Path, folder: Path, rocks_path: Path) -> u8 {
   // Nothing that can fail comes between an edit and the attempt to keep it, unless it cancels.
-  claim after user.any_editor returned :saved(_) { keep_edit called or cancels returned true }
+  claim after user.any_editor returned :saved(_) {
+    Hole.write_draft called or cancels returned true
+  }
+
+  claim after Hole.write_draft(_, text) failed _ { io.write_stdout(text) called }
 
   // However the editor ends, what's left in its folder is named.
-  claim after user.any_editor returned _ { CopyFolder.leave called }
+  claim after user.any_editor returned _ { CopyFolder.close called }
 
   // The exit code is 0 only if the last edit has no errors, and was saved or is still in the hole.
   claim if succeeds {
@@ -219,7 +227,7 @@ fn run(path: Path, folder: Path, rocks_path: Path) -> u8 {
   if io.stat(folder) is none { fail io.error(folder, :missing) }
   if path.text().ends_with("/") { fail io.error(path, :is_folder) }
 
-  copies.survey(folder, path)
+  copies.name_and_tidy_leftovers(folder, path)
   rocks = read_rocks(rocks_path)
   var hole = Hole.open(path)
   var text = hole.original, faults: Faults = Map()
@@ -236,14 +244,11 @@ fn run(path: Path, folder: Path, rocks_path: Path) -> u8 {
       fail Stop { message: "can't write the draft: {e.unquoted()}" }
     }
 
-    marked = markers.mark(text, faults)
-    var copy_folder = CopyFolder.make(folder, path) catch e {
+    copy_folder = CopyFolder.make(folder, path) catch e {
       fail Stop { message: "can't make the editor's copy: {e.unquoted()}" }
     }
 
-    edited = marked.unmark(open_in_editor(edit copy_folder, marked.text))
-    if cancels(hole, text, edited) {
-      copy_folder.remove_copy()
+    text = take_edit(edit hole, copy_folder, text, faults) else {
       io.print_error(
         if hole.has_changed() {
           "The text was empty, so the edit was canceled. {change_notice(hole)}."
@@ -254,10 +259,6 @@ fn run(path: Path, folder: Path, rocks_path: Path) -> u8 {
 
       return 1
     }
-
-    // This comes first, so that the work survives whatever ends the program from here on.
-    text = edited
-    keep_edit(edit hole, text, copy_folder)
 
     // The list is read again, since the cure for an unknown rock may be to add it there.
     lines = logs.read_lines(text)
@@ -298,27 +299,32 @@ fn resumed_text(hole: Hole) -> Text? {
   }
 }
 
-// If the draft can't be written, it prints the text instead, and leaves the editor's copy as an
-// unfinished edit.
-fn keep_edit(edit hole: Hole, text: Str, copy_folder: CopyFolder) {
-  claim Hole.write_draft(_, text) returned _ or io.write_stdout(text) called
+// Shows `opened` in the editor, and returns the edit once it's been kept as a draft, so that it
+// survives whatever ends the program from there on. Returns none if the edit cancels.
+fn take_edit(edit hole: Hole, copy_folder: CopyFolder, opened: Str, faults: Faults) -> Text? {
+  marked = markers.mark(opened, faults)
+  copy_folder.edit_copy(marked.text, saved => {
+    edited = marked.unmark(saved)
+    if cancels(hole, opened, edited) { return none }
 
-  hole.write_draft(text) catch e {
-    copy_folder.leave()
-    io.write_stdout(text)
-    if text == hole.original and (hole.has_changed() catch _ { false }) {
+    hole.write_draft(edited) catch e {
+      reason = match e {
+        holes.LinkedDraft(_) => linked_draft
+        io.Error(failure) => failure.unquoted()
+      }
+
+      fail UnkeptEdit { text: edited, reason }
+    }
+
+    some(edited)
+  }) catch UnkeptEdit(unkept) {
+    io.write_stdout(unkept.text)
+    if unkept.text == hole.original and (hole.has_changed() catch _ { false }) {
       io.print_error("lithcheck: {change_notice(hole)}")
     }
 
-    reason = match e {
-      holes.LinkedDraft(_) => linked_draft
-      io.Error(failure) => failure.unquoted()
-    }
-
-    fail Stop { message: "{printed_instead}: {reason}" }
+    fail Stop { message: "{printed_instead}: {unkept.reason}" }
   }
-
-  copy_folder.remove_copy()
 }
 
 // The draft may have been changed or removed since it was written. If so, this prints the text and
@@ -372,28 +378,4 @@ fn read_rocks(path: Path) -> RockList {
 
   if rocks.is_empty() { fail Stop { message: "{path.display()} has no rock names" } }
   rocks
-}
-
-fn open_in_editor(edit copy_folder: CopyFolder, text: Str) -> Text {
-  outcome = copy_folder.open_editor(text)
-  message = match outcome {
-    :saved(edited) => return edited
-    :no_editor => "set VISUAL or EDITOR to your editor, as in EDITOR=nano"
-    :failed(status) => editor_failure(status)
-    :draft_left(file, status) => {
-      copy_folder.leave()
-      fail Stop { message: "{editor_failure(status)}. What it saved is in {file.display()}" }
-    }
-  }
-
-  copy_folder.remove_copy_if_alone()
-  fail Stop { message }
-}
-
-fn editor_failure(status: exec.ExitStatus) -> Text {
-  if status is :exited(code) {
-    "the editor exited with {code}"
-  } else {
-    "the editor failed: {status}"
-  }
 }
