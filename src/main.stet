@@ -4,6 +4,7 @@ import io
 import system
 import user
 import ./copies { CopyFolder }
+import ./descriptions { Line }
 import ./editor
 import ./faults { Faults }
 import ./holes { Hole }
@@ -150,8 +151,6 @@ data Options {
 Options is cli.Cli { hole as "HOLE", rocks as "--rocks FILE" }
 
 const default_rocks: Path = "rocks.txt"
-const linked_draft = "the draft is a link, or the hole is a link to it. Remove the link"
-const printed_instead = "can't keep the draft, so your text was printed instead"
 
 // A reason to stop, other than errors in the log.
 type Stop { message: Text }
@@ -163,15 +162,8 @@ fn main() -> u8 {
   options = cli.read<Options>("lithcheck") catch e { return cli.report(e) }
   rocks_path: Path = if options.rocks is some(file) { file.path() } else { default_rocks }
   folder: Path = "{options.hole.setting().parent_folder()}"
-  run(options.hole.path(), folder, rocks_path) catch e {
-    message = match e {
-      Stop(stop) => stop.message
-      editor.Failure(failure) => failure.message()
-      holes.LinkedDraft(_) => linked_draft
-      io.Error(failure) => failure.unquoted()
-    }
-
-    io.report(2, "lithcheck: {system.unquoted_line(message)}")
+  in_words(() => run(options.hole.path(), folder, rocks_path)) catch stop {
+    io.report(2, "lithcheck: {system.unquoted_line(stop.message)}")
   }
 }
 
@@ -219,6 +211,28 @@ fn run(path: Path, folder: Path, rocks_path: Path) -> u8 {
 
   claim before cancels(_, _, edited) { is_latest_edit(edited) }
 
+  check_path(path, folder)
+  copies.name_and_tidy_leftovers(folder, path)
+  rocks = read_rocks(rocks_path)
+  var hole = Hole.open(path)
+  var (text, faults) = first_text(hole, rocks)
+  loop {
+    invariant if text.is_blank() { is_draft_blank() }
+
+    copy_folder = prepare_edit(hole, folder)
+    text = take_edit(edit hole, copy_folder, text, faults) else return cancel(hole)
+
+    // The list is read again, since the cure for an unknown rock may be to add it there.
+    lines = logs.read_lines(text)
+    faults = logs.check(lines, read_rocks(rocks_path))
+    if faults.is_empty() { return finish(hole, text, lines) }
+
+    list_faults(faults)
+    if not questions.wants_to_reopen() { return quit(hole, text) }
+  }
+}
+
+fn check_path(path: Path, folder: Path) {
   if holes.has_draft_name(path) {
     fail Stop { message: "{path.display()} has a draft's name. Give the hole's name instead" }
   }
@@ -226,139 +240,6 @@ fn run(path: Path, folder: Path, rocks_path: Path) -> u8 {
   // Otherwise a mistyped folder would only be noticed once the log had been typed in.
   if io.stat(folder) is none { fail io.error(folder, :missing) }
   if path.text().ends_with("/") { fail io.error(path, :is_folder) }
-
-  copies.name_and_tidy_leftovers(folder, path)
-  rocks = read_rocks(rocks_path)
-  var hole = Hole.open(path)
-  var text = hole.original, faults: Faults = Map()
-  if resumed_text(hole) is some(draft) {
-    io.print_error("Resuming the draft in {hole.draft_path.display()}.")
-    text = draft
-    faults = logs.check(logs.read_lines(text), rocks)
-  }
-
-  loop {
-    invariant if text.is_blank() { is_draft_blank() }
-
-    hole.make_draft_writable() catch e {
-      fail Stop { message: "can't write the draft: {e.unquoted()}" }
-    }
-
-    copy_folder = CopyFolder.make(folder, path) catch e {
-      fail Stop { message: "can't make the editor's copy: {e.unquoted()}" }
-    }
-
-    text = take_edit(edit hole, copy_folder, text, faults) else {
-      io.print_error(
-        if hole.has_changed() {
-          "The text was empty, so the edit was canceled. {change_notice(hole)}."
-        } else {
-          "The text was empty, so nothing was changed."
-        }
-      )
-
-      return 1
-    }
-
-    // The list is read again, since the cure for an unknown rock may be to add it there.
-    lines = logs.read_lines(text)
-    faults = logs.check(lines, read_rocks(rocks_path))
-    if faults.is_empty() {
-      finish(hole, text)
-      if recovery.report(lines) is some(report) { Console.print(report) }
-      return 0
-    }
-
-    for line_number, fault in faults { io.print_error("line {line_number}: {fault.message}") }
-    if not questions.wants_to_reopen() {
-      confirm_draft(hole, text)
-      io.print_error("Not saved. The draft is kept in {hole.draft_path.display()}.")
-      return 1
-    }
-  }
-}
-
-// The hole is looked at too, since the text that was opened may be a blank draft of a full hole.
-fn cancels(hole: Hole, opened: Str, edited: Str) -> Bool {
-  has_text = not hole.is_new() and not hole.original.is_blank()
-  edited.is_blank() and (has_text or not opened.is_blank())
-}
-
-fn resumed_text(hole: Hole) -> Text? {
-  hole.draft_to_resume() catch e {
-    name = hole.path.display()
-    draft = hole.draft_path.display()
-    problem = match e {
-      holes.StaleDraft(_) => "{name} has changed since {draft} was begun"
-      holes.UnstampedDraft(_) => "{draft} doesn't start with the version of {name} that it's for"
-      io.Error(failure) => fail failure
-    }
-
-    remedy = "Delete the draft, or bring it up to date and make this its first line"
-    fail Stop { message: "{problem}. {remedy}: {hole.stamp()}" }
-  }
-}
-
-// Shows `opened` in the editor, and returns the edit once it's been kept as a draft, so that it
-// survives whatever ends the program from there on. Returns none if the edit cancels.
-fn take_edit(edit hole: Hole, copy_folder: CopyFolder, opened: Str, faults: Faults) -> Text? {
-  marked = markers.mark(opened, faults)
-  copy_folder.edit_copy(marked.text, saved => {
-    edited = marked.unmark(saved)
-    if cancels(hole, opened, edited) { return none }
-
-    hole.write_draft(edited) catch e {
-      reason = match e {
-        holes.LinkedDraft(_) => linked_draft
-        io.Error(failure) => failure.unquoted()
-      }
-
-      fail UnkeptEdit { text: edited, reason }
-    }
-
-    some(edited)
-  }) catch UnkeptEdit(unkept) {
-    io.write_stdout(unkept.text)
-    if unkept.text == hole.original and (hole.has_changed() catch _ { false }) {
-      io.print_error("lithcheck: {change_notice(hole)}")
-    }
-
-    fail Stop { message: "{printed_instead}: {unkept.reason}" }
-  }
-}
-
-// The draft may have been changed or removed since it was written. If so, this prints the text and
-// stops.
-fn confirm_draft(hole: Hole, text: Str) {
-  hole.check_draft(text) catch e {
-    io.write_stdout(text)
-    fail Stop { message: "{printed_instead}: {e.unquoted()}" }
-  }
-}
-
-fn finish(hole: Hole, text: Str) {
-  name = hole.path.display()
-  if text == hole.original {
-    remove_draft(hole)
-    if hole.has_changed() { fail Stop { message: change_notice(hole) } }
-    Console.print("No errors, and no changes to {name}.")
-  } else {
-    hole.save(text) catch e {
-      confirm_draft(hole, text)
-      fail Stop { message: "{e.unquoted()}. Your text is kept in {hole.draft_path.display()}" }
-    }
-
-    Console.print("No errors. Saved {name}.")
-    remove_draft(hole)
-  }
-}
-
-fn remove_draft(hole: Hole) {
-  hole.remove_draft() catch e { io.print_error("The draft wasn't removed: {e.unquoted()}") }
-}
-
-fn change_notice(hole: Hole) -> Text {
-  "{hole.path.display()} has changed since it was opened, and hasn't been checked"
 }
 
 fn read_rocks(path: Path) -> RockList {
@@ -378,4 +259,145 @@ fn read_rocks(path: Path) -> RockList {
 
   if rocks.is_empty() { fail Stop { message: "{path.display()} has no rock names" } }
   rocks
+}
+
+// What the editor first opens: a draft with its faults, or else the hole's file with none.
+fn first_text(hole: Hole, rocks: RockList) -> (Text, Faults) {
+  draft = resumable_text(hole) else return (hole.original, Map())
+  io.print_error("Resuming the draft in {hole.draft_path.display()}.")
+  faults = logs.check(logs.read_lines(draft), rocks)
+  (draft, faults)
+}
+
+fn resumable_text(hole: Hole) -> Text? {
+  hole.draft_to_resume() catch e {
+    name = hole.path.display()
+    draft = hole.draft_path.display()
+    problem = match e {
+      holes.StaleDraft(_) => "{name} has changed since {draft} was begun"
+      holes.UnstampedDraft(_) => "{draft} doesn't start with the version of {name} that it's for"
+      io.Error(failure) => fail failure
+    }
+
+    remedy = "Delete the draft, or bring it up to date and make this its first line"
+    fail Stop { message: "{problem}. {remedy}: {hole.stamp()}" }
+  }
+}
+
+// Finds out now, and not after the edit, if there's nowhere to keep it.
+fn prepare_edit(hole: Hole, folder: Path) -> CopyFolder {
+  hole.make_draft_writable() catch e {
+    fail Stop { message: "can't write the draft: {e.unquoted()}" }
+  }
+
+  CopyFolder.make(folder, hole.path) catch e {
+    fail Stop { message: "can't make the editor's copy: {e.unquoted()}" }
+  }
+}
+
+// Shows `opened` in the editor, and returns the edit once it's been kept as a draft, so that it
+// survives whatever ends the program from there on. Returns none if the edit cancels.
+fn take_edit(edit hole: Hole, copy_folder: CopyFolder, opened: Str, faults: Faults) -> Text? {
+  marked = markers.mark(opened, faults)
+  copy_folder.edit_copy(marked.text, saved => {
+    edited = marked.unmark(saved)
+    if cancels(hole, opened, edited) { return none }
+
+    in_words(() => hole.write_draft(edited)) catch stop {
+      fail UnkeptEdit { text: edited, reason: stop.message }
+    }
+
+    some(edited)
+  }) catch UnkeptEdit(unkept) {
+    stop = print_instead(unkept.text, unkept.reason)
+
+    // `finish` would have said this of an edit that changes nothing, and now it won't be reached.
+    if unkept.text == hole.original and (hole.has_changed() catch _ { false }) {
+      io.print_error("lithcheck: {change_notice(hole)}")
+    }
+
+    fail stop
+  }
+}
+
+// The hole is looked at too, since the text that was opened may be a blank draft of a full hole.
+fn cancels(hole: Hole, opened: Str, edited: Str) -> Bool {
+  has_text = not hole.is_new() and not hole.original.is_blank()
+  edited.is_blank() and (has_text or not opened.is_blank())
+}
+
+fn list_faults(faults: Faults) {
+  for line_number, fault in faults { io.print_error("line {line_number}: {fault.message}") }
+}
+
+fn cancel(hole: Hole) -> u8 {
+  if hole.has_changed() {
+    io.print_error("The text was empty, so the edit was canceled. {change_notice(hole)}.")
+  } else {
+    io.print_error("The text was empty, so nothing was changed.")
+  }
+
+  1
+}
+
+fn quit(hole: Hole, text: Str) -> u8 {
+  confirm_draft(hole, text)
+  io.print_error("Not saved. The draft is kept in {hole.draft_path.display()}.")
+  1
+}
+
+// Ends a run whose text has no errors.
+fn finish(hole: Hole, text: Str, lines: [Line]) -> u8 {
+  name = hole.path.display()
+  if text == hole.original {
+    discard_draft(hole)
+    if hole.has_changed() { fail Stop { message: change_notice(hole) } }
+    Console.print("No errors, and no changes to {name}.")
+  } else {
+    hole.save(text) catch e {
+      confirm_draft(hole, text)
+      fail Stop { message: "{e.unquoted()}. Your text is kept in {hole.draft_path.display()}" }
+    }
+
+    Console.print("No errors. Saved {name}.")
+    discard_draft(hole)
+  }
+
+  if recovery.report(lines) is some(report) { Console.print(report) }
+  0
+}
+
+// The draft may have been changed or removed since it was written.
+fn confirm_draft(hole: Hole, text: Str) {
+  hole.check_draft(text) catch e { fail print_instead(text, e.unquoted()) }
+}
+
+// Prints a text that isn't in its draft, and returns the reason to stop.
+fn print_instead(text: Str, reason: Str) -> Stop {
+  io.write_stdout(text)
+  Stop { message: "can't keep the draft, so your text was printed instead: {reason}" }
+}
+
+fn discard_draft(hole: Hole) {
+  hole.remove_draft() catch e { io.print_error("The draft wasn't removed: {e.unquoted()}") }
+}
+
+fn change_notice(hole: Hole) -> Text {
+  "{hole.path.display()} has changed since it was opened, and hasn't been checked"
+}
+
+// Runs `step`, and turns any failure into a message.
+fn in_words<T: Owned>(
+  step: fn() -> T fails Stop | editor.Failure | holes.LinkedDraft | io.Error,
+) -> T {
+  step() catch e {
+    message = match e {
+      Stop(stop) => stop.message
+      editor.Failure(failure) => failure.message()
+      holes.LinkedDraft(_) => "the draft is a link, or the hole is a link to it. Remove the link"
+      io.Error(failure) => failure.unquoted()
+    }
+
+    fail Stop { message }
+  }
 }
