@@ -46,6 +46,8 @@ pub fn Number.whole(number: Int) -> Number {
 fn power_of_ten(exponent: Size) -> Integer {
   claim result.value() == big.power(10, exponent)
 
+  // Nearly every number has few places, and this way is much quicker.
+  if exponent <= 18 { return Integer.from_int(Int(10).pow(exponent)) }
   Nat.from_u64(10).pow(exponent).to_integer()
 }
 
