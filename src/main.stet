@@ -137,7 +137,8 @@ fn main() -> u8 {
   options = cli.read<Options>("lithcheck") catch e { return cli.report(e) }
   rocks_path: Path = if options.rocks is some(file) { file.path() } else { default_rocks }
   folder: Path = "{options.hole.setting().parent_folder()}"
-  in_words(() => run(options.hole.path(), folder, rocks_path)) catch stop {
+  path = options.hole.path()
+  in_words(() => run(path, folder, rocks_path)) catch stop {
     io.report(2, "lithcheck: {system.unquoted_line(stop.message)}")
   }
 }
