@@ -54,8 +54,8 @@ fn main() -> u8 {
   }
 
   // Only a blank edit cancels.
-  claim before cancels(_, _, edited) { is_latest_edit(edited) }
-  claim every cancels(_, _, edited) returned is_canceled {
+  claim before is_cancellation(_, _, edited) { is_latest_edit(edited) }
+  claim every is_cancellation(_, _, edited) returned is_canceled {
     if is_canceled { edited.is_blank() }
   }
 
@@ -70,7 +70,7 @@ fn main() -> u8 {
 
   // Nothing that can fail comes between an edit and the attempt to keep it, unless it cancels.
   claim after user.any_editor returned :saved(_) {
-    Hole.write_draft called or cancels returned true
+    Hole.write_draft called or is_cancellation returned true
   }
 
   // The edit is kept as a draft before the geologist can quit, and before a save can fail.
@@ -92,7 +92,7 @@ fn main() -> u8 {
   claim before CopyFolder.close(_, ending, _) {
     match ending {
       :put_away =>
-        is_edit_kept() or (last cancels(_, _, text) returned true and is_latest_edit(text))
+        is_edit_kept() or (last is_cancellation(_, _, text) returned true and is_latest_edit(text))
       :failed_unchanged =>
         last user.any_editor returned outcome and outcome is :no_editor | :failed(_)
       :at_risk => true
@@ -194,7 +194,7 @@ spec fn is_draft_blank() -> Bool {
 
 // It's 0 only if the last edit has no errors, and was saved or is still in the hole.
 spec fn is_right_exit_code(code: u8) -> Bool {
-  if cancels returned true {
+  if is_cancellation returned true {
     code == 1 and Hole.save never called and Hole.remove_draft never called
   } else {
     last Hole.open returned hole

@@ -98,7 +98,7 @@ fn take_edit(edit hole: Hole, copy_folder: CopyFolder, opened: Str, faults: Faul
   marked = markers.mark(opened, faults)
   copy_folder.edit_copy(marked.text, saved => {
     edited = marked.unmark(saved)
-    if cancels(hole, opened, edited) { return none }
+    if is_cancellation(hole, opened, edited) { return none }
 
     in_words(() => hole.write_draft(edited)) catch stop {
       fail UnkeptEdit { text: edited, reason: stop.message }
@@ -118,7 +118,7 @@ fn take_edit(edit hole: Hole, copy_folder: CopyFolder, opened: Str, faults: Faul
 }
 
 // The hole is looked at too, since the text that was opened may be a blank draft of a full hole.
-fn cancels(hole: Hole, opened: Str, edited: Str) -> Bool {
+fn is_cancellation(hole: Hole, opened: Str, edited: Str) -> Bool {
   has_text = not hole.is_new() and not hole.original.is_blank()
   edited.is_blank() and (has_text or not opened.is_blank())
 }
