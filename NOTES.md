@@ -9,7 +9,7 @@
 6. Only lost core is saved without a color, and only lost core or a rock whose size is optional without a size.
 7. The intervals that I save have no gaps and no overlaps.
 8. A size is saved as I typed it, and never rewritten in the other unit.
-9. What I saved in the editor isn't lost when I quit or a save fails, and can be found beside the hole after the program is killed. Nothing that I or my editor saved in the copy's folder is deleted, except as README.md's rule for that folder allows.
+9. What I saved in the editor isn't lost when I quit or a save fails, and can be found beside the hole after the program is killed. Nothing that I or my editor saved in the copy's folder is deleted, except as README.md's rule for that folder allows. README.md's limits give the two ways in which text can still be lost.
 10. My edit doesn't overwrite what someone else saved meanwhile.
 11. A blank edit never replaces a hole or a draft that has text.
 12. I'm never told that my hole is unchanged, or my draft is kept, when it isn't.
@@ -48,7 +48,7 @@
 - If you can't write a colleague's draft, the program stops before the editor opens. A read-only draft of your own is made writable.
 - Only the name that you give is refused for ending with `.draft`, in lower case. A link to another hole's draft opens like any other file.
 - If the draft is a symbolic link, or the hole is a link to it, the program stops.
-- If the draft can't be written, or another run has changed it, the text is printed on standard output and nothing is saved. The editor's copy and its backups stay too, as unfinished edits. If the edit changed nothing and the hole has changed, the run says that as well.
+- If the draft can't be written, or another run has changed it, the text is printed on standard output and nothing is saved. If the edit changed nothing and the hole has changed, the run says that as well.
 - When you quit, or a save fails, the draft counts as kept if all that's below its first line is exactly your text. Otherwise the text is only printed, since the editor's copy has gone by then.
 
 ### The editor's copy
