@@ -9,7 +9,7 @@
 6. Only lost core is saved without a color, and only lost core or a rock whose size is optional without a size.
 7. The intervals that I save have no gaps and no overlaps.
 8. A size is saved as I typed it, and never rewritten in the other unit.
-9. What I saved in the editor isn't lost when I quit or a save fails, and can be found beside the hole after the program is killed. Nothing that I or my editor saved in the copy's folder is deleted, except as README.md's rule for that folder allows. README.md's limits give the two ways in which text can still be lost.
+9. What I saved in the editor isn't lost when I quit or a save fails, and can be found beside the hole after the program is killed. Nothing that I or my editor saved in the copy's folder is deleted, except as README.md's rule for that folder allows. README.md's limits have the exceptions.
 10. My edit doesn't overwrite what someone else saved meanwhile.
 11. A blank edit never replaces a hole or a draft that has text.
 12. I'm never told that my hole is unchanged, or my draft is kept, when it isn't.
