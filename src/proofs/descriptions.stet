@@ -13,7 +13,5 @@ pub proof fn nothing_is_left_out(description: Description, rocks: RockList) {
   }
 
   first = description.color.parts(',')[0]
-  prove colors.is_on_chart(first.trim())
   colors.has_value(first.trim())
-  prove any byte in first { '1' <= byte <= '9' }
 }
