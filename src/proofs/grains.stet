@@ -37,10 +37,13 @@ pub proof fn range_is_filled(fine: Number, coarse: Number, unit: Unit) {
   require is_finer(fine, coarse, unit)
   claim classify(:at(fine, unit)) == classify_range(fine, coarse, unit).finest
   claim classify(:at(fine, unit)) == classify_range(fine, coarse, unit).coarsest
-    or (classify_range(fine, coarse, unit).coarsest.max_phi is some(phi)
-      and is_finer(fine, boundary(phi, unit), unit)
-      and is_finer(boundary(phi, unit), coarse, unit)
-      and classify(:at(boundary(phi, unit), unit)) == classify_range(fine, coarse, unit).coarsest)
+      or (classify_range(fine, coarse, unit).coarsest.max_phi is some(phi)
+        and is_finer(fine, boundary(phi, unit), unit)
+        and is_finer(boundary(phi, unit), coarse, unit)
+        and classify(:at(boundary(phi, unit), unit))
+          == classify_range(fine, coarse, unit).coarsest) by {
+    cases unit
+  }
 
   coarseness_is_kept(fine, fine, coarse, unit)
   boundary_is_in_its_class(classify_range(fine, coarse, unit).coarsest, unit)
